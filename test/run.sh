@@ -1,0 +1,7 @@
+#!/bin/sh
+# Runs the built program, $PROGRAM, in an empty folder.
+set -eu
+
+"$PROGRAM" --corridors 24 > out
+grep -q 'Service Stairs' out
+"$PROGRAM" --help | grep -q usage
