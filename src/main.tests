@@ -11,8 +11,29 @@ fn refusal(arguments: Str) -> Text {
 
 test "numbers outside their range are refused" with scenarios {
   with_tool(() => {
-    expect refusal("--corridors 7").contains("from 8 to 24")
-    expect refusal("--corridors 25").contains("from 8 to 24")
-    expect refusal("--seed -1").contains("can't be negative")
+    expect refusal("Chip Berg --corridors 7").contains("from 8 to 24")
+    expect refusal("Chip Berg --corridors 25").contains("from 8 to 24")
+    expect refusal("Chip Berg --seed -1").contains("can't be negative")
+  })
+}
+
+test "a race needs two different names" with scenarios {
+  with_tool(() => {
+    expect refusal("Chip").contains("RIGHT")
+    expect refusal("Chip ''").contains("can't be blank")
+    expect refusal("Chip chip").contains("different names")
+  })
+}
+
+test "the last line names the winner and its ear" (seed: u16) with scenarios {
+  expected = match race.from_seed(8, seed).winner() {
+    :left => ("Chip wins", "left ear!")
+    :right => ("Berg wins", "right ear!")
+  }
+
+  with_tool(() => {
+    output = run_command("Chip Berg -c 8 -s {seed}").stdout
+    last = output.lines().last() else panic("nothing was printed")
+    expect last.starts_with(expected.0) and last.ends_with(expected.1)
   })
 }

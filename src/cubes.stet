@@ -1,0 +1,37 @@
+// The two racers' names.
+import unicode
+import ./race { Ear }
+
+pub type Cubes { left: Text, right: Text }
+
+pub table NameProblem | message: LogLine {
+  blank               | "a cube's name can't be blank"
+  unprintable         | "a cube's name can't have control characters or broken UTF-8 in it"
+  same                | "the cubes need different names, or nobody could tell who won"
+}
+
+fn checked_name(typed: Str) -> Text {
+  name = unicode.trim(typed)
+  if name.is_empty() { fail NameProblem.blank }
+  if name.chars.any(char => char.is_unsafe_to_print()) { fail NameProblem.unprintable }
+  name
+}
+
+pub fn Cubes.new(left: Str, right: Str) -> Cubes {
+  cubes = Cubes { left: checked_name(left), right: checked_name(right) }
+  if unicode.name_key(left) == unicode.name_key(right) { fail NameProblem.same }
+  cubes
+}
+
+pub fn Cubes.name(self, ear: Ear) -> Str {
+  match ear {
+    :left => @left
+    :right => @right
+  }
+}
+
+expect Cubes(" Chip ", "Glaçon").name(:left) == "Chip"
+expect Cubes(" Chip ", "Glaçon").name(:right) == "Glaçon"
+expect Cubes("Chip", " ") fails :blank
+expect Cubes("Chip\nwins", "Berg") fails :unprintable
+expect Cubes("Chip", " CHIP") fails :same

@@ -1,0 +1,32 @@
+// What's printed about a race.
+import ./cubes { Cubes }
+import ./race { Gap, Race }
+
+table margin(gap: Gap) -> Str {
+  1 => "a drip"
+  2 => "a splash"
+  3 => "a puddle"
+}
+
+// Says who is in which ear, and gives nothing away.
+pub fn card(cubes: Cubes, seed: Int) -> Text {
+  """
+    Ice Cube Corridor Derby, race {seed}
+    Left ear:  {cubes.name(:left)}
+    Right ear: {cubes.name(:right)}
+    """
+}
+
+// Lists who led at each doorway, and ends with the winner.
+pub fn commentary(race: Race, cubes: Cubes) -> Text {
+  var lines = List<Text>()
+  for leg in race.legs {
+    place = "{leg.corridor.title} ({leg.corridor.floor.name})"
+    doorway = leg.doorway()
+    lines.push("{place.pad_end(26)}{cubes.name(doorway.leader)} by {margin(doorway.gap)}")
+  }
+
+  winner = race.winner()
+  lines.push("\n{cubes.name(winner)} wins by {margin(race.finish.gap)}, in the {winner.name} ear!")
+  lines.join("\n")
+}
