@@ -11,6 +11,7 @@ pub const beat = 8
 pub const bar = 32
 pub const corridor_ticks = 2 * bar  // A corridor plays its rhythm twice.
 pub const doorway_ticks = beat
+pub const rumble_ticks = bar
 
 pub table Ear | other: Ear {
   left        | :right
@@ -30,7 +31,12 @@ pub fn Standing.tick(self, ear: Ear) -> Int {
 fn Standing.after(self, ticks: Int) -> Standing { Standing { ..self, at: @at + ticks } }
 
 // Both cubes' run through one corridor, and the doorway at its far end.
-pub data Leg { corridor: Corridor, entry: Standing }
+pub data Leg {
+  corridor: Corridor,
+  entry: Standing,
+  rumble: Int?,           // when the ice machine starts, if it rumbles before the cubes go on
+  ahead: List<Corridor>,  // the corridors still to run, as they stand after any rumble
+}
 
 pub fn Leg.doorway(self) -> Standing { @entry.after(corridor_ticks) }
 pub fn Leg.exit(self) -> Standing { @doorway().after(doorway_ticks) }
@@ -60,30 +66,91 @@ fn jostle(ready: Standing, edit rng: random.Rng) -> Standing {
   Standing { ..ready, at: ready.at + max(ready.gap - gap, 0) * eighth, gap }
 }
 
+// The first rumble lets the floors' cycle come around and start again, and then one comes every
+// few corridors, while there are still two to swap.
+fn is_rumble_due(corridors_run: Int, corridors_ahead: Int) -> Bool {
+  corridors_run >= 6 and corridors_run % 3 == 0 and corridors_ahead >= 2
+}
+
+// Shuffles the corridors so that the change is heard at once: the next one is never the one that
+// was expected, and it has another floor if there is one.
+fn reshuffle(edit ahead: List<Corridor>, edit rng: random.Rng) {
+  require ahead.size >= 2
+  claim is_permutation(ahead, old ahead)
+  claim ahead[0] != (old ahead)[0]
+
+  expected = ahead[0]
+  rng.shuffle(edit ahead)
+  surprise = ahead.find_where(corridor => corridor.floor != expected.floor)
+    else ahead.find_where(corridor => corridor != expected)
+    else panic("a hotel has no corridor twice")
+  ahead.swap(0, surprise)
+}
+
 // The start leaves a bar and a half free, for the cubes to introduce themselves.
 const start = bar + bar / 2
 
 // After the last doorway, the cubes take at least this long to reach the bucket.
 const home_straight_ticks = bar / 2
 
+// A leg runs the first of the corridors that were ahead. The rest change order if there's a
+// rumble, and only then.
+spec fn follows(leg: Leg, before: [Corridor]) -> Bool {
+  before.size > 0
+    and leg.corridor == before[0]
+    and (leg.ahead != before[1..]) == (leg.rumble is not none)
+}
+
+// Each cube is out of a corridor before it goes on. If there's a rumble, both are out before it
+// starts and wait until it's over, so no corridor ever moves with a cube inside.
+spec fn is_over_by(leg: Leg, next: Standing) -> Bool {
+  every ear: Ear {
+    out = leg.entry.tick(ear) + corridor_ticks + doorway_ticks
+    match leg.rumble {
+      some(rumble) => out <= rumble and rumble + rumble_ticks <= next.tick(ear)
+      none => out <= next.tick(ear)
+    }
+  }
+}
+
 pub fn run(layout: [Corridor], edit rng: random.Rng) -> Race {
+  require layout.size > 0
+
   // Both cubes run each of the hotel's corridors once, and no other.
   claim result.layout == layout
   claim is_permutation(result.legs.map(leg => leg.corridor), layout)
 
-  // Each cube is out of one corridor before it enters the next.
-  claim every i in 1..result.legs.size {
-    every ear: Ear {
-      result.legs[i].entry.tick(ear) >= result.legs[i - 1].exit().tick(ear)
-    }
-  }
+  // The route keeps to the layout until a rumble, and then to the order that the rumble left.
+  claim follows(result.legs[0], layout)
+  claim every i in 1..result.legs.size { follows(result.legs[i], result.legs[i - 1].ahead) }
+
+  // The legs, the rumbles and the finish come one after another.
+  claim every i in 1..result.legs.size { is_over_by(result.legs[i - 1], result.legs[i].entry) }
+  claim is_over_by(result.legs[result.legs.size - 1], result.finish)
 
   leader: Ear = if rng.below(2) == 0 { :left } else { :right }
-  var next = Standing { leader, at: start, gap: 1 }, legs = List<Leg>()
-  for corridor in layout {
-    leg = Leg { corridor, entry: next }
-    next = jostle(leg.exit(), edit rng)
-    legs.push(leg)
+  var next = Standing { leader, at: start, gap: 1 }, ahead = copy layout, legs = List<Leg>()
+  while not ahead.is_empty() {
+    invariant is_permutation(legs.map(leg => leg.corridor) + ahead, layout)
+    invariant ahead == if legs.size == 0 { layout } else { legs[legs.size - 1].ahead }
+    invariant if legs.size > 0 {
+      follows(legs[0], layout) and is_over_by(legs[legs.size - 1], next)
+    }
+
+    invariant every i in 1..legs.size { follows(legs[i], legs[i - 1].ahead) }
+    invariant every i in 1..legs.size { is_over_by(legs[i - 1], legs[i].entry) }
+
+    corridor = ahead.remove(0)
+    var ready = next.after(corridor_ticks + doorway_ticks), rumble: Int? = none
+    if is_rumble_due(legs.size + 1, ahead.size) {
+      both_out = ready.tick(ready.leader.other)
+      reshuffle(edit ahead, edit rng)
+      rumble = both_out
+      ready = Standing { ..ready, at: both_out + rumble_ticks }
+    }
+
+    legs.push(Leg { corridor, entry: next, rumble, ahead })
+    next = jostle(ready, edit rng)
   }
 
   Race { layout, legs, finish: next.after(home_straight_ticks) }

@@ -19,3 +19,24 @@ test "the leader at the last doorway is the favorite, but no certainty" {
   held_on = sample().count(race => race.winner() == race.legs[14].doorway().leader)
   expect sample_size * 55 / 100 <= held_on <= sample_size * 80 / 100
 }
+
+test "the first rumble comes after six corridors, and breaks the floors' cycle" (
+  size: hotel.HotelSize,
+  seed: u32,
+) {
+  race = from_seed(size, seed)
+  expect race.legs.find_where(leg => leg.rumble is not none) == 5
+  expect race.legs[..6].map(leg => leg.corridor) == race.layout[..6]
+  expect race.legs[6].corridor.floor != race.layout[6].floor
+}
+
+test "the ice machine rumbles every three corridors, while two are left to swap" {
+  (size, rumbles) = each((8, 1), (10, 1), (11, 2), (15, 3), (24, 6))
+  expect from_seed(size, 1).legs.count(leg => leg.rumble is not none) == rumbles
+}
+
+test "a rumble changes the next corridor even if only one floor is left" (seed: u32) {
+  var rng = random.new(seed), ahead: List<Corridor> = [:lobby, :spa]
+  reshuffle(edit ahead, edit rng)
+  expect ahead == [Corridor.spa, Corridor.lobby]
+}

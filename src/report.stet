@@ -24,6 +24,11 @@ pub fn commentary(race: Race, cubes: Cubes) -> Text {
     place = "{leg.corridor.title} ({leg.corridor.floor.name})"
     doorway = leg.doorway()
     lines.push("{place.pad_end(26)}{cubes.name(doorway.leader)} by {margin(doorway.gap)}")
+    if leg.rumble is not none {
+      lines.push(
+        "  ~ The ice machine rumbles, and the last {leg.ahead.size} corridors change order. ~"
+      )
+    }
   }
 
   winner = race.winner()
