@@ -1,0 +1,13 @@
+import codec
+
+test "a file has a standard header, and then the left and right samples in turn" {
+  file = encode([Frame { left: 2.0, right: -1.0 }, Frame { right: 0.5 }])
+  expect codec.hex(file[..44])
+    == "524946462c00000057415645666d74201000000001000200"
+      + "44ac000010b10200040010006461746108000000"
+  samples = List.filled_by(4, i => i16.wrap(file.le16(44 + 2 * i) else panic("too short")))
+  expect samples == [29_000, -14_500, 0, 7250]
+  expect file.size == 52
+}
+
+test "silence stays silent" { expect encode([Frame {}])[44..] == [0, 0, 0, 0] }
