@@ -1,21 +1,33 @@
 import cli
+import io
+import random
 import ./cubes { Cubes }
 import ./hotel
+import ./knock
 import ./race
 import ./report
+import ./soundtrack
+import ./wav
 
 type Seed = Int where it >= 0, "can't be negative"
 
-// Races two ice cubes through a hotel.
+// Races two ice cubes through a hotel, one in each ear, and saves the sound as a WAV file.
 data Options {
   left: Text,                       // the name of the cube in the left ear
   right: Text,                      // the name of the cube in the right ear
+  out: cli.File?,                   // where to save the sound, in place of derby.wav
+  tempo: soundtrack.Tempo = 140,    // beats a minute at the start, from 60 to 200
   corridors: hotel.HotelSize = 15,  // the hotel's size, from 8 to 24
   seed: Seed?,                      // run the race with this number again, in place of a new one
 }
 
 Options is cli.Cli {
-  left as "LEFT", right as "RIGHT", corridors as "-c --corridors", seed as "-s --seed"
+  left as "LEFT",
+  right as "RIGHT",
+  out as "-o --out",
+  tempo as "-t --tempo",
+  corridors as "-c --corridors",
+  seed as "-s --seed"
 }
 
 fn main() -> u8 {
@@ -26,7 +38,13 @@ fn main() -> u8 {
 
   seed = options.seed else Random.below(1_000_000)
   derby = race.from_seed(options.corridors, seed)
+  var grain = random.stream(seed, 1)
+  sound = wav.encode(knock.render(soundtrack.knocks(derby, options.tempo, edit grain)))
+  path: Path = if options.out is some(file) { file.path() } else { "derby.wav" }
+  io.save(path, sound) catch e { return io.report(1, "derby: {e}") }
+
   Console.print(report.card(racers, seed))
+  Console.print("Saved as {options.out?.text() else "derby.wav"}")
   Console.print("\n{report.commentary(derby, racers)}")
   0
 }

@@ -1,5 +1,5 @@
 // These tests run the real main on a simulated machine.
-import server/scenarios { CommandResult, run_command }
+import server/scenarios { read_file_bytes, run_command }
 
 fn with_tool(scene: fn()) { scenarios.run(main, autostart: false, scene) }
 
@@ -13,6 +13,8 @@ test "numbers outside their range are refused" with scenarios {
   with_tool(() => {
     expect refusal("Chip Berg --corridors 7").contains("from 8 to 24")
     expect refusal("Chip Berg --corridors 25").contains("from 8 to 24")
+    expect refusal("Chip Berg --tempo 59").contains("from 60 to 200")
+    expect refusal("Chip Berg --tempo 201").contains("from 60 to 200")
     expect refusal("Chip Berg --seed -1").contains("can't be negative")
   })
 }
@@ -25,15 +27,35 @@ test "a race needs two different names" with scenarios {
   })
 }
 
-test "the last line names the winner and its ear" (seed: u16) with scenarios {
+test "the last line names the winner and its ear" with scenarios {
+  seed = each(0..4)
   expected = match race.from_seed(8, seed).winner() {
     :left => ("Chip wins", "left ear!")
     :right => ("Berg wins", "right ear!")
   }
 
   with_tool(() => {
-    output = run_command("Chip Berg -c 8 -s {seed}").stdout
+    output = run_command("Chip Berg -c 8 -t 200 -s {seed}").stdout
     last = output.lines().last() else panic("nothing was printed")
     expect last.starts_with(expected.0) and last.ends_with(expected.1)
+  })
+}
+
+test "a race's number gives the same file again" with scenarios {
+  with_tool(() => {
+    card = run_command("Chip Berg -c 8 -t 200").stdout.lines()[0]
+    seed = card.words().last() else panic("the card has no number")
+    expect run_command("Chip Berg -c 8 -t 200 -s {seed} -o again.wav").exit_code == 0
+    first = read_file_bytes("derby.wav") else panic("nothing was saved")
+    expect first.starts_with("RIFF")
+    expect read_file_bytes("again.wav") == first
+  })
+}
+
+test "no result is printed if the sound can't be saved" with scenarios {
+  with_tool(() => {
+    result = run_command("Chip Berg -c 8 -t 200 -o missing/derby.wav")
+    expect result.exit_code == 1 and result.stdout == ""
+    expect result.stderr.contains("no such file or folder")
   })
 }

@@ -4,4 +4,5 @@ set -eu
 
 "$PROGRAM" Chip Berg --corridors 24 > out
 grep -q 'Service Stairs' out
+test "$(head -c 4 derby.wav)" = RIFF
 "$PROGRAM" --help | grep -q usage
