@@ -4,6 +4,7 @@ import random
 import ./cubes { Cubes }
 import ./hotel
 import ./knock
+import ./melt
 import ./race
 import ./report
 import ./soundtrack
@@ -16,7 +17,7 @@ data Options {
   left: Text,                       // the name of the cube in the left ear
   right: Text,                      // the name of the cube in the right ear
   out: cli.File?,                   // where to save the sound, in place of derby.wav
-  tempo: soundtrack.Tempo = 140,    // beats a minute at the start, from 60 to 200
+  tempo: melt.Tempo = 140,          // beats a minute at the start, from 60 to 200
   corridors: hotel.HotelSize = 15,  // the hotel's size, from 8 to 24
   seed: Seed?,                      // run the race with this number again, in place of a new one
 }

@@ -1,0 +1,63 @@
+// How the cubes melt. They share the same warm hotel, so they shrink at the same rate, and the
+// pulse that they share quickens as they do.
+import ./race { beat }
+
+pub type Tempo = Int where 60 <= it <= 200, "has to be from 60 to 200"
+
+// The longest race has about a quarter of this many ticks.
+pub type Tick = Int where 0 <= it <= 10_000
+
+type Nanoseconds = Int where 1 <= it <= 1_000_000_000
+
+// Each tick is shorter than the one before by `shortening`, until the tick `end`.
+pub type Melt { first_tick: Nanoseconds, shortening: Nanoseconds, end: Tick }
+  where shortening * end < first_tick
+
+// By the end, a tick has lost two sevenths of its length, so the tempo is up by 40%.
+pub fn Melt.new(tempo: Tempo, end: Tick) -> Melt {
+  require end > 0
+
+  first_tick = 60_000_000_000 / (tempo * beat)
+  Melt { first_tick, shortening: first_tick * 2 / 7 / end, end }
+}
+
+fn Melt.nanoseconds(self, tick: Tick) -> Int {
+  require tick <= @end
+
+  @first_tick * tick - @shortening * (tick * (tick - 1) / 2)
+}
+
+// The quickening never lets a later knock be heard before an earlier one.
+pub proof fn keeps_order(melt: Melt, earlier: Tick, later: Tick) {
+  require earlier < later <= melt.end
+  claim melt.nanoseconds(earlier) < melt.nanoseconds(later)
+
+  prove melt.nanoseconds(later) - melt.nanoseconds(later - 1)
+    == melt.first_tick - melt.shortening * (later - 1)
+
+  if earlier < later - 1 { keeps_order(melt, earlier, later - 1) }
+}
+
+// Every tick is shorter than the one before it.
+pub proof fn only_quickens(melt: Melt, tick: Tick) {
+  require 0 < tick < melt.end
+  claim melt.nanoseconds(tick + 1) - melt.nanoseconds(tick)
+    < melt.nanoseconds(tick) - melt.nanoseconds(tick - 1)
+}
+
+pub fn Melt.seconds(self, tick: Tick) -> F64 { F64(@nanoseconds(tick)) / 1e9 }
+
+// A cube's width, as a share of what it started with. Its pitch goes up as that goes down.
+pub fn Melt.size(self, tick: Tick) -> F64 { 1.0 - 0.42 * F64(tick) / F64(@end) }
+
+test "a race starts at its tempo, and ends 40% quicker" (tempo: Tempo) {
+  melt = Melt(tempo, 1400)
+  expect (melt.seconds(8) * F64(tempo) / 60.0 - 1.0).abs() < 0.01
+  expect ((melt.seconds(1400) - melt.seconds(1392)) * F64(tempo) * 1.4 / 60.0 - 1.0).abs() < 0.01
+}
+
+test "a cube shrinks on every tick, and is never gone" {
+  melt = Melt(140, 1400)
+  expect melt.size(0) == 1.0 and melt.size(1400) > 0.5
+  for tick in 0..1400 { expect melt.size(tick + 1) < melt.size(tick) }
+}
