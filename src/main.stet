@@ -40,7 +40,7 @@ fn main() -> u8 {
   seed = options.seed else Random.below(1_000_000)
   derby = race.from_seed(options.corridors, seed)
   var grain = random.stream(seed, 1)
-  sound = wav.encode(knock.render(soundtrack.knocks(derby, options.tempo, edit grain)))
+  sound = wav.encode(knock.render(soundtrack.knocks(derby, racers, options.tempo, edit grain)))
   path: Path = if options.out is some(file) { file.path() } else { "derby.wav" }
   io.save(path, sound) catch e { return io.report(1, "derby: {e}") }
 

@@ -39,7 +39,14 @@ pub data Leg {
 }
 
 pub fn Leg.doorway(self) -> Standing { @entry.after(corridor_ticks) }
-pub fn Leg.exit(self) -> Standing { @doorway().after(doorway_ticks) }
+
+// When a cube is through the doorway, and any rumble is over.
+pub fn Leg.free_at(self, ear: Ear) -> Int {
+  match @rumble {
+    some(start) => start + rumble_ticks
+    none => @doorway().tick(ear) + doorway_ticks
+  }
+}
 
 pub data Race { layout: List<Corridor>, legs: List<Leg>, finish: Standing }
 
@@ -88,7 +95,7 @@ fn reshuffle(edit ahead: List<Corridor>, edit rng: random.Rng) {
 }
 
 // The start leaves a bar and a half free, for the cubes to introduce themselves.
-const start = bar + bar / 2
+const starting_tick = bar + bar / 2
 
 // After the last doorway, the cubes take at least this long to reach the bucket.
 const home_straight_ticks = bar / 2
@@ -129,7 +136,7 @@ pub fn run(layout: [Corridor], edit rng: random.Rng) -> Race {
   claim is_over_by(result.legs[result.legs.size - 1], result.finish)
 
   leader: Ear = if rng.below(2) == 0 { :left } else { :right }
-  var next = Standing { leader, at: start, gap: 1 }, ahead = copy layout, legs = List<Leg>()
+  var next = Standing { leader, at: starting_tick, gap: 1 }, ahead = copy layout, legs = List<Leg>()
   while not ahead.is_empty() {
     invariant is_permutation(legs.map(leg => leg.corridor) + ahead, layout)
     invariant ahead == if legs.size == 0 { layout } else { legs[legs.size - 1].ahead }

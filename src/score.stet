@@ -1,7 +1,8 @@
 // What each cube plays, tick by tick. The score knows nothing of seconds or hertz.
+import random
 import ./hotel { Corridor, Floor }
 import ./knock { Surface }
-import ./race { Ear, Race, bar, corridor_ticks }
+import ./race { Ear, Leg, Race, bar, beat, corridor_ticks, eighth }
 
 // `interval` multiplies the cube's own pitch.
 pub data Note { tick: Int, surface: Surface, interval: F64 = 1.0, force: F64 }
@@ -45,9 +46,72 @@ fn corridor_notes(corridor: Corridor, entry: Int) -> List<Note> {
   notes
 }
 
-// Returns all that one cube plays, in order.
-pub fn part(race: Race, ear: Ear) -> List<Note> {
+// The intervals of a cube's flourish, which take a tick each.
+type Tune = [F64; 3]
+
+// Any of these sound well together, even with the cubes a fifth apart.
+const pentatonic_scale = [1.0, 9.0 / 8.0, 5.0 / 4.0, 3.0 / 2.0, 5.0 / 3.0]
+
+// A name always gives the same tune.
+fn tune_for(name: Str) -> Tune {
+  var hash: u64 = 0
+  for byte in name.bytes { hash = hash *% 31 +% u64(byte) }
+
+  var rng = random.new(hash), scale = pentatonic_scale
+  rng.shuffle(edit scale)
+  [scale[0], scale[1], scale[2]]
+}
+
+// The leader clinks its tune boldly, and tops it with the octave. That fills an eighth note, which
+// is the narrowest lead, so the other cube's softer answer never starts before it's finished.
+fn flourish(tune: Tune, start: Int, is_leading: Bool) -> List<Note> {
+  force = if is_leading { 1.0 } else { 0.6 }
   var notes = List<Note>()
-  for leg in race.legs { notes += corridor_notes(leg.corridor, leg.entry.tick(ear)) }
+  for i, interval in tune {
+    notes.push(Note { tick: start + i, surface: :door_frame, interval, force })
+  }
+
+  if is_leading {
+    notes.push(Note { tick: start + 3, surface: :door_frame, interval: 2.0, force })
+  }
+
+  notes
+}
+
+// Each cube clinks its tune alone, left and then right, and they count four together.
+fn introduction(tune: Tune, ear: Ear) -> List<Note> {
+  var notes = flourish(tune, if ear == :left { 0 } else { 2 * beat }, is_leading: true)
+  for count in 0..4 {
+    notes.push(Note { tick: bar + count * eighth, surface: :boards, force: 0.7 })
+  }
+
+  notes
+}
+
+// A cube that's held up in a doorway spins on the spot, which faintly keeps the pulse going.
+fn skid(start: Int, end: Int) -> List<Note> {
+  var notes = List<Note>()
+  for tick in start..end by 2 { notes.push(Note { tick, surface: :tile, force: 0.15 }) }
+  notes
+}
+
+fn leg_notes(leg: Leg, ear: Ear, tune: Tune) -> List<Note> {
+  doorway = leg.doorway()
+  corridor_notes(leg.corridor, leg.entry.tick(ear))
+    + flourish(tune, doorway.tick(ear), is_leading: doorway.leader == ear)
+}
+
+// Returns all that one cube plays, in order.
+pub fn part(race: Race, ear: Ear, name: Str) -> List<Note> {
+  tune = tune_for(name)
+  var notes = introduction(tune, ear)
+  for i, leg in race.legs {
+    if i > 0 {
+      notes += skid(race.legs[i - 1].free_at(ear), leg.entry.tick(ear))
+    }
+
+    notes += leg_notes(leg, ear, tune)
+  }
+
   notes
 }

@@ -26,7 +26,7 @@ test "a corridor plays its own rhythm on its own floor, wherever it lands" (
   ear: Ear,
 ) {
   derby = race.from_seed(size, seed)
-  notes = part(derby, ear)
+  notes = part(derby, ear, "Chip")
   for leg in derby.legs {
     entry = leg.entry.tick(ear)
     heard = between(notes, entry, entry + 64)
@@ -39,4 +39,46 @@ test "the service stairs tumble downward" {
   first_bar = between(corridor_notes(:service_stairs, 0), 0, 32)
   expect first_bar.map(note => note.interval).reversed().is_sorted()
   expect first_bar[0].interval > 1.8 * first_bar[first_bar.size - 1].interval
+}
+
+// Finds a cube's flourishes by their sound alone. The first is its introduction.
+fn flourishes(notes: [Note]) -> List<List<Note>> {
+  var found = List<List<Note>>(), last_tick = -2
+  for note in notes {
+    if note.surface != :door_frame { continue }
+    if note.tick > last_tick + 1 { found.push([]) }
+    found[found.size - 1].push(note)
+    last_tick = note.tick
+  }
+
+  found
+}
+
+test "at each doorway the leader clinks first, louder and higher" (size: HotelSize, seed: u32) {
+  derby = race.from_seed(size, seed)
+  left = flourishes(part(derby, :left, "Chip"))
+  right = flourishes(part(derby, :right, "Berg"))
+  for i, leg in derby.legs {
+    (ahead, behind) = match leg.entry.leader {
+      :left => (left[i + 1], right[i + 1])
+      :right => (right[i + 1], left[i + 1])
+    }
+
+    expect ahead.size == 4 and behind.size == 3
+    expect ahead[3].tick < behind[0].tick
+    expect ahead[0].force > behind[0].force and ahead[3].interval == 2.0
+  }
+}
+
+test "a cube never plays two notes at once" (size: HotelSize, seed: u32, ear: Ear) {
+  notes = part(race.from_seed(size, seed), ear, "Chip")
+  for i in 1..notes.size { expect notes[i - 1].tick < notes[i].tick }
+}
+
+test "a cube keeps the tune that its name gives it" (seed: u32, ear: Ear) {
+  for clinks in flourishes(part(race.from_seed(8, seed), ear, "Chip")) {
+    expect clinks[..3].map(note => note.interval) == tune_for("Chip")[..]
+  }
+
+  expect tune_for("Chip") != tune_for("Berg")
 }

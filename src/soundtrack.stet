@@ -1,5 +1,6 @@
 // Turns a race into knocks, with each cube in its own ear.
 import random
+import ./cubes { Cubes }
 import ./knock { Knock }
 import ./melt { Melt, Tempo }
 import ./race { Ear, Race, bar }
@@ -17,11 +18,11 @@ table pan_of(ear: Ear) -> F64 {
 }
 
 // The generator only gives the knocks their grain. It has no say in the race.
-pub fn knocks(race: Race, tempo: Tempo, edit rng: random.Rng) -> List<Knock> {
+pub fn knocks(race: Race, cubes: Cubes, tempo: Tempo, edit rng: random.Rng) -> List<Knock> {
   melt = Melt(tempo, race.finish.at + 2 * bar)
   var all = List<Knock>()
   for ear in Ear.all {
-    for note in score.part(race, ear) {
+    for note in score.part(race, ear, cubes.name(ear)) {
       size = melt.size(note.tick)
       all.push(Knock {
         at: melt.seconds(note.tick),
