@@ -101,6 +101,34 @@ fn leg_notes(leg: Leg, ear: Ear, tune: Tune) -> List<Note> {
     + flourish(tune, doorway.tick(ear), is_leading: doorway.leader == ear)
 }
 
+// A drum roll that swells from the last doorway to the bucket.
+fn home_straight(start: Int, end: Int) -> List<Note> {
+  List.filled_by(end - start, i => {
+    Note { tick: start + i, surface: :tile, force: 0.2 + 0.5 * F64(i) / F64(end - start) }
+  })
+}
+
+// The winner rings the empty bucket, bounces, and takes a bow. The other cube lands on top of it,
+// which muffles the ring.
+fn homecoming(tune: Tune, arrival: Int, is_winner: Bool) -> List<Note> {
+  ring = Note { tick: arrival, surface: :bucket, force: 1.5 }
+  if not is_winner { return [Note { ..ring, force: 0.35 }] }
+
+  var notes: List<Note> = [ring]
+  for (delay, force) in [(6, 0.45), (10, 0.3), (12, 0.2), (13, 0.1)] {
+    notes.push(Note { tick: arrival + delay, surface: :tile, force })
+  }
+
+  for bow in 0..3 {
+    notes += flourish(tune, arrival + bar + bow * 6, is_leading: true)
+  }
+
+  notes
+}
+
+// No note comes later than this.
+pub fn last_tick(race: Race) -> Int { race.finish.at + 2 * bar }
+
 // Returns all that one cube plays, in order.
 pub fn part(race: Race, ear: Ear, name: Str) -> List<Note> {
   tune = tune_for(name)
@@ -113,5 +141,7 @@ pub fn part(race: Race, ear: Ear, name: Str) -> List<Note> {
     notes += leg_notes(leg, ear, tune)
   }
 
-  notes
+  arrival = race.finish.tick(ear)
+  notes += home_straight(race.legs[race.legs.size - 1].free_at(ear), arrival)
+  notes + homecoming(tune, arrival, is_winner: race.winner() == ear)
 }

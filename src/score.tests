@@ -43,12 +43,12 @@ test "the service stairs tumble downward" {
 
 // Finds a cube's flourishes by their sound alone. The first is its introduction.
 fn flourishes(notes: [Note]) -> List<List<Note>> {
-  var found = List<List<Note>>(), last_tick = -2
+  var found = List<List<Note>>(), previous_tick = -2
   for note in notes {
     if note.surface != :door_frame { continue }
-    if note.tick > last_tick + 1 { found.push([]) }
+    if note.tick > previous_tick + 1 { found.push([]) }
     found[found.size - 1].push(note)
-    last_tick = note.tick
+    previous_tick = note.tick
   }
 
   found

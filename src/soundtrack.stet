@@ -3,7 +3,7 @@ import random
 import ./cubes { Cubes }
 import ./knock { Knock }
 import ./melt { Melt, Tempo }
-import ./race { Ear, Race, bar }
+import ./race { Ear, Race }
 import ./score
 
 // The cubes are a fifth apart, so that they can be told apart even on a loudspeaker.
@@ -19,7 +19,7 @@ table pan_of(ear: Ear) -> F64 {
 
 // The generator only gives the knocks their grain. It has no say in the race.
 pub fn knocks(race: Race, cubes: Cubes, tempo: Tempo, edit rng: random.Rng) -> List<Knock> {
-  melt = Melt(tempo, race.finish.at + 2 * bar)
+  melt = Melt(tempo, score.last_tick(race))
   var all = List<Knock>()
   for ear in Ear.all {
     for note in score.part(race, ear, cubes.name(ear)) {

@@ -27,3 +27,19 @@ test "the same note is higher each time that a cube plays it" (
 
   expect last_pitch > 1.4 * starting_pitch(ear)
 }
+
+test "the winner's ear rings the bucket first and loudest, and has the last word" (
+  size: HotelSize,
+  tempo: Tempo,
+  seed: u32,
+) {
+  derby = race.from_seed(size, seed)
+  var rng = random.new(seed)
+  heard = knocks(derby, racers(), tempo, edit rng).sorted_by(knock => knock.at)
+  [first, second] = heard.filter(knock => knock.surface == :bucket)[..] else panic("not two rings")
+  winning_pan = if derby.winner() == :left { 0.0 } else { 1.0 }
+  expect first.pan == winning_pan and second.pan == 1.0 - winning_pan
+  expect second.at - first.at > 0.1
+  expect first.force > 3.0 * second.force
+  expect heard.all(knock => knock.at <= second.at or knock.pan == winning_pan)
+}
