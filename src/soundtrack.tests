@@ -43,3 +43,22 @@ test "the winner's ear rings the bucket first and loudest, and has the last word
   expect first.force > 3.0 * second.force
   expect heard.all(knock => knock.at <= second.at or knock.pan == winning_pan)
 }
+
+test "each reshuffle is heard as hundreds of cubes, and nothing else sounds like it" (
+  size: HotelSize,
+  tempo: Tempo,
+  seed: u32,
+) {
+  derby = race.from_seed(size, seed)
+  var rng = random.new(seed)
+  heard = knocks(derby, racers(), tempo, edit rng)
+  melt = Melt(tempo, score.last_tick(derby))
+  starts = derby.legs.filter_map(leg => leg.rumble)
+  for start in starts {
+    (from, to) = (melt.seconds(start), melt.seconds(start + 32))
+    during = heard.filter(knock => from <= knock.at < to)
+    expect during.size == 400 and during.all(knock => knock.surface == :machine)
+  }
+
+  expect heard.count(knock => knock.surface == :machine) == 400 * starts.size
+}
