@@ -8,13 +8,13 @@ import ./wav { Frame, frames_per_second }
 // knock's pitch, and `hardness` is how much of each overtone's strength the next one keeps.
 pub table Surface | hardness: F64 | ice: F64 | ice_ring: F64 | body: F64 | body_pitch: F64
     | body_ring: F64 {
-  tile       | 0.95 | 0.42 | 9.0  | 0.0  | 1.0   | 1.0
+  tile       | 0.95 | 0.42 | 11.0 | 0.0  | 1.0   | 1.0
   carpet     | 0.25 | 0.12 | 5.0  | 0.95 | 0.125 | 5.0
   boards     | 0.6  | 0.25 | 6.0  | 0.65 | 0.5   | 11.0
   stairs     | 0.7  | 0.25 | 8.0  | 0.5  | 0.25  | 10.0
   door_frame | 0.55 | 0.5  | 95.0 | 0.0  | 1.0   | 1.0
-  machine    | 0.6  | 0.1  | 8.0  | 1.0  | 0.05  | 4.0
-  bucket     | 0.8  | 0.4  | 12.0 | 0.8  | 0.5   | 420.0
+  machine    | 0.75 | 0.4  | 14.0 | 1.0  | 0.06  | 4.0
+  bucket     | 0.9  | 0.4  | 12.0 | 0.5  | 0.5   | 420.0
 }
 
 pub data Knock {

@@ -65,7 +65,7 @@ fn jostle(ready: Standing, edit rng: random.Rng) -> Standing {
   claim result.tick(:left) == ready.tick(:left) or result.tick(:right) == ready.tick(:right)
 
   // The narrower a lead, the likelier it is to be lost.
-  if rng.below(ready.gap + 1) == 0 {
+  if rng.below(ready.gap + 2) == 0 {
     return Standing { leader: ready.leader.other, at: ready.tick(ready.leader.other), gap: 1 }
   }
 

@@ -78,9 +78,10 @@ fn flourish(tune: Tune, start: Int, is_leading: Bool) -> List<Note> {
   notes
 }
 
-// Each cube clinks its tune alone, left and then right, and they count four together.
+// Each cube clinks its tune alone, left and then right, and they count four together. The
+// beat of silence before that gives wireless headphones time to wake.
 fn introduction(tune: Tune, ear: Ear) -> List<Note> {
-  var notes = flourish(tune, if ear == :left { 0 } else { 2 * beat }, is_leading: true)
+  var notes = flourish(tune, if ear == :left { beat } else { 5 * eighth }, is_leading: true)
   for count in 0..4 {
     notes.push(Note { tick: bar + count * eighth, surface: :boards, force: 0.7 })
   }
@@ -111,8 +112,8 @@ fn home_straight(start: Int, end: Int) -> List<Note> {
 // The winner rings the empty bucket, bounces, and takes a bow. The other cube lands on top of it,
 // which muffles the ring.
 fn homecoming(tune: Tune, arrival: Int, is_winner: Bool) -> List<Note> {
-  ring = Note { tick: arrival, surface: :bucket, force: 1.5 }
-  if not is_winner { return [Note { ..ring, force: 0.35 }] }
+  ring = Note { tick: arrival, surface: :bucket, force: 1.2 }
+  if not is_winner { return [Note { ..ring, force: 0.3 }] }
 
   var notes: List<Note> = [ring]
   for (delay, force) in [(6, 0.45), (10, 0.3), (12, 0.2), (13, 0.1)] {

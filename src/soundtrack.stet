@@ -30,17 +30,17 @@ fn play(note: score.Note, ear: Ear, melt: Melt, edit rng: random.Rng) -> Knock {
 
 const cubes_in_a_rumble = 400
 
-// Fresh cubes of all sizes pour into the machine's bin, all around the listener. They come as a
-// flood that thins out to a trickle, so the corridor after it starts clean.
+// Fresh cubes of all sizes pour into the machine's bin, all around the listener. They swell to a
+// flood and thin out to a trickle, so the corridor after it starts clean.
 fn rumble(start: F64, end: F64, edit rng: random.Rng) -> List<Knock> {
   var pour = List<Knock>()
   for _ in 0..cubes_in_a_rumble {
-    share = min(rng.float(), rng.float())
+    share = (rng.float() + rng.float()) / 2.0 * (0.6 + 0.4 * rng.float())
     pour.push(Knock {
       at: start + (end - start) * share,
       surface: :machine,
       pitch: 900.0 * 3.0.pow(rng.float()),
-      force: 0.05 + 0.15 * rng.float(),
+      force: 0.08 + 0.22 * rng.float(),
       pan: rng.float(),
       face: rng.float(),
     })
