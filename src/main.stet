@@ -20,6 +20,7 @@ data Options {
   tempo: melt.Tempo = 140,          // beats a minute at the start, from 60 to 200
   corridors: hotel.HotelSize = 15,  // the hotel's size, from 8 to 24
   seed: Seed?,                      // run the race with this number again, in place of a new one
+  no_spoilers: Bool,                // don't print the result, so that you can bet too
 }
 
 Options is cli.Cli {
@@ -46,6 +47,11 @@ fn main() -> u8 {
 
   Console.print(report.card(racers, seed))
   Console.print("Saved as {options.out?.text() else "derby.wav"}")
-  Console.print("\n{report.commentary(derby, racers)}")
+  if options.no_spoilers {
+    Console.print("\nFor the result, run this again with --seed {seed} in place of --no-spoilers.")
+  } else {
+    Console.print("\n{report.commentary(derby, racers)}")
+  }
+
   0
 }

@@ -59,3 +59,19 @@ test "no result is printed if the sound can't be saved" with scenarios {
     expect result.stderr.contains("no such file or folder")
   })
 }
+
+test "--no-spoilers saves the same race, and prints nothing about how it went" with scenarios {
+  with_tool(() => {
+    expect run_command("Chip Berg -c 8 -t 200 -s 3 --no-spoilers -o bet.wav").stdout == """
+      Ice Cube Corridor Derby, race 3
+      Left ear:  Chip
+      Right ear: Berg
+      Saved as bet.wav
+
+      For the result, run this again with --seed 3 in place of --no-spoilers.
+
+      """
+    expect run_command("Chip Berg -c 8 -t 200 -s 3").stdout.contains(" wins by ")
+    expect read_file_bytes("bet.wav") == read_file_bytes("derby.wav")
+  })
+}
