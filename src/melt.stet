@@ -32,9 +32,6 @@ pub proof fn keeps_order(melt: Melt, earlier: Tick, later: Tick) {
   require earlier < later <= melt.end
   claim melt.nanoseconds(earlier) < melt.nanoseconds(later)
 
-  prove melt.nanoseconds(later) - melt.nanoseconds(later - 1)
-    == melt.first_tick - melt.shortening * (later - 1)
-
   if earlier < later - 1 { keeps_order(melt, earlier, later - 1) }
 }
 
