@@ -14,3 +14,15 @@
 5. Each cube stays in its own ear, and the one that clinks first at a doorway is in the lead.
 6. The cubes only ever get smaller, higher and quicker.
 7. The bet is fair: neither ear nor name has the edge.
+
+## Other rules
+- The first rumble comes after the sixth corridor, and then one after every third, while at least
+  two are ahead. Both cubes wait it out in the doorway.
+- The corridor after a rumble is never the expected one, and has another floor if any is left.
+- A hotel of a given size always has the same corridors. The race's number picks their order.
+- A lead is one, two or three eighth notes, printed as a drip, a splash or a puddle. At each doorway
+  it's lost one time in three, four or five.
+- Names and tempo have no effect on the route or the result.
+- Names are trimmed. They can't be blank, hold control characters, or differ only in case.
+- The sound is 16-bit stereo at 44,100 Hz, and peaks 1 dB below full scale.
+- A wrong command line exits with 2. If the file can't be saved, it exits with 1 and prints no result.
