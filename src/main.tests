@@ -75,3 +75,54 @@ test "--no-spoilers saves the same race, and prints nothing about how it went" w
     expect read_file_bytes("bet.wav") == read_file_bytes("derby.wav")
   })
 }
+
+// race.tests pins many more numbers. This one also pins how main uses them, and the defaults.
+test "race 1 is the race that it always has been" with scenarios {
+  with_tool(() => {
+    expect run_command("Chip Berg -s 1").stdout == """
+      Ice Cube Corridor Derby, race 1
+      Left ear:  Chip
+      Right ear: Berg
+      Saved as derby.wav
+
+      Spa (tile)                Berg by a drip
+      West Wing (carpet)        Berg by a puddle
+      Piano Bar (boards)        Berg by a puddle
+      Service Stairs (stairs)   Chip by a drip
+      Lobby (tile)              Chip by a drip
+      Lounge (carpet)           Berg by a drip
+        ~ The ice machine rumbles, and the last 9 corridors change order. ~
+      East Wing (carpet)        Berg by a puddle
+      Pool Deck (tile)          Chip by a drip
+      Cellar Steps (stairs)     Chip by a splash
+        ~ The ice machine rumbles, and the last 6 corridors change order. ~
+      Fire Escape (stairs)      Chip by a splash
+      Gallery (boards)          Berg by a drip
+      Bridal Suite (carpet)     Chip by a drip
+        ~ The ice machine rumbles, and the last 3 corridors change order. ~
+      Kitchen (tile)            Berg by a drip
+      Ballroom (boards)         Berg by a splash
+      Billiard Room (boards)    Berg by a puddle
+
+      Berg wins by a drip, in the right ear!
+
+      """
+  })
+}
+
+// Returns the commentary with each cube's name replaced by its ear.
+fn result_by_ear(left: Str, right: Str, options: Str) -> Text {
+  output = run_command("{left} {right} {options}").stdout
+  commentary = output.cut_text("\n\n").1 else panic("no result was printed")
+  commentary.replace(left, "LEFT").replace(right, "RIGHT")
+}
+
+test "names and tempo have no effect on the route or the result" with scenarios {
+  race = "-c 8 -s {each(0..3)}"
+  with_tool(() => {
+    usual = result_by_ear("Chip", "Berg", "{race} -t 200")
+    expect result_by_ear("Berg", "Chip", "{race} -t 200") == usual
+    expect result_by_ear("Glaçon", "Z", "{race} -t 200") == usual
+    expect result_by_ear("Chip", "Berg", "{race} -t 171") == usual
+  })
+}

@@ -1,3 +1,6 @@
+import codec
+import sha256
+
 test "both cubes run each corridor once" (size: hotel.HotelSize, seed: u32) {
   race = from_seed(size, seed)
   expect race.legs.size == size
@@ -39,4 +42,29 @@ test "a rumble changes the next corridor even if only one floor is left" (seed: 
   var rng = random.new(seed), ahead: List<Corridor> = [:lobby, :spa]
   reshuffle(edit ahead, edit rng)
   expect ahead == [Corridor.spa, Corridor.lobby]
+}
+
+// Spells out all that a listener could notice of a race, in a form that no renaming would change.
+fn chronicle(race: Race) -> Text {
+  var text = ""
+  for leg in race.legs {
+    text.add("{leg.corridor.title} {leg.entry.tick(:left)} {leg.entry.tick(:right)}\n")
+    if leg.rumble is some(start) { text.add("rumble {start}\n") }
+  }
+
+  text + "bucket {race.finish.tick(:left)} {race.finish.tick(:right)}\n"
+}
+
+// People keep a race's number to run it again, or to settle a bet. If this fails, their numbers now
+// give other races, so look for a draw that was added or moved before you record a new digest.
+test "a race's number gives the race that it always has, in a hotel of any size" {
+  var text = ""
+  for size in 8..=24 {
+    for seed in List.filled_by(50, i => i) + [999_999, 1 << 32, Int.max_value()] {
+      text.add(chronicle(from_seed(size, seed)))
+    }
+  }
+
+  expect codec.hex(sha256.sha256(text))
+    == "97459bffc547df39482bd5915ba7676f4892b8cdd94d59c4eff1be905c19d032"
 }
