@@ -49,3 +49,9 @@ test "a smaller cube is higher and shorter on every surface" {
   small = render([knock_on(surface, pitch: 1400.0)])
   expect brightness(small) > brightness(large) and small.size < large.size
 }
+
+test "twice the force makes the same sound twice as loud" {
+  light = knock_on(each(Surface.all))
+  expect render([Knock { ..light, force: 2.0 }]).map(frame => frame.left)
+    == render([light]).map(frame => 2.0 * frame.left)
+}

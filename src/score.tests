@@ -35,6 +35,41 @@ test "a corridor plays its own rhythm on its own floor, wherever it lands" (
   }
 }
 
+// Writes a bar down in the marks that the hotel uses, judging each knock against the others. It's
+// low if it falls below the bar's line, which is level, or on stairs drops by an octave.
+fn marks_heard(notes: [Note], start: Int, is_on_stairs: Bool) -> Text {
+  heard = between(notes, start, start + 32)
+  loudest = heard.map(note => note.force).max() else panic("a bar is silent")
+  marks = List.filled_by(16, step => {
+    line = if is_on_stairs { 2.0.pow(0.5 - F64(step) / 16.0) } else { 1.0 }
+    match between(heard, start + 2 * step, start + 2 * step + 2)[..] {
+      [] => "."
+      [first, second] if second.force < first.force < 0.7 * loudest => "r"
+      [note] if 0.7 < note.interval / line < 0.8 and 0.4 < note.force / loudest < 0.8 => "o"
+      [note] if (note.interval / line - 1.0).abs() > 0.01 => "?"
+      [note] if note.force == loudest => "X"
+      [note] if 0.4 < note.force / loudest < 0.6 => "x"
+      else => "?"
+    }
+  })
+
+  marks.join("")
+}
+
+test "a corridor keeps its accents, and its light and low knocks, wherever it lands" (
+  size: HotelSize,
+  seed: u32,
+  ear: Ear,
+) {
+  derby = race.from_seed(size, seed)
+  notes = part(derby, ear, "Chip")
+  for leg in derby.legs {
+    for start in [leg.entry.tick(ear), leg.entry.tick(ear) + 32] {
+      expect marks_heard(notes, start, leg.corridor.floor == :stairs) == leg.corridor.rhythm
+    }
+  }
+}
+
 test "the service stairs tumble downward" {
   first_bar = between(corridor_notes(:service_stairs, 0), 0, 32)
   expect first_bar.map(note => note.interval).reversed().is_sorted()

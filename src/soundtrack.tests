@@ -11,6 +11,23 @@ test "each cube's part is played in its own ear alone" (size: HotelSize, seed: u
     == score.part(derby, ear, racers().name(ear)).map(note => note.surface)
 }
 
+// An accent is 1.8 times as strong as a light knock, and a low knock is a quarter lower.
+test "grain and melting never blur an accent or a low knock" (
+  size: HotelSize,
+  seed: u32,
+  ear: Ear,
+) {
+  derby = race.from_seed(size, seed)
+  var rng = random.new(seed)
+  heard = knocks(derby, racers(), 140, edit rng).filter(knock => knock.pan == pan_of(ear))
+  notes = score.part(derby, ear, racers().name(ear))
+  for i, note in notes { expect 0.89 < heard[i].force / note.force <= 1.0 }
+  for i in 1..notes.size {
+    step = heard[i].pitch / heard[i - 1].pitch
+    expect 1.0 < step / (notes[i].interval / notes[i - 1].interval) < 1.1
+  }
+}
+
 test "the same note is higher each time that a cube plays it" (
   size: HotelSize,
   seed: u32,
