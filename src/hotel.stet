@@ -41,6 +41,7 @@ pub type HotelSize = Int where 8 <= it <= 24, "has to be from 8 to 24"
 pub fn opening_layout(size: HotelSize, edit rng: random.Rng) -> List<Corridor> {
   // The hotel has as many corridors as were asked for, and none of them twice.
   claim result.size == size
+  claim is_permutation(result, Corridor.all[..size])
   claim every corridor in result { result.count_of(corridor) == 1 }
 
   cycle = Floor.all.size

@@ -25,6 +25,10 @@ pub type Gap = Int where 1 <= it <= 3
 pub data Standing { leader: Ear, at: Int, gap: Gap }
 
 pub fn Standing.tick(self, ear: Ear) -> Int {
+  // The claims about time rest on this, so it has its own: the leader is first, by its lead.
+  claim (result == @at) == (ear == @leader)
+  claim ear == @leader or result - @at == 4 * @gap
+
   if ear == @leader { @at } else { @at + @gap * eighth }
 }
 
@@ -48,7 +52,24 @@ pub fn Leg.free_at(self, ear: Ear) -> Int {
   }
 }
 
-pub data Race { layout: List<Corridor>, legs: List<Leg>, finish: Standing }
+// Only this module can make a race, so the sound and the commentary can rely on these rules.
+pub type Race {
+  pub readonly layout: List<Corridor>,
+  pub readonly legs: List<Leg>,
+  pub readonly finish: Standing,
+}
+  // Both cubes run each of the hotel's corridors once, and no other.
+  claim every corridor in @layout { @layout.count_of(corridor) == 1 }
+  claim is_permutation(@legs.map(leg => leg.corridor), @layout)
+
+  // The route keeps to the layout until a rumble, and then to the order that the rumble left.
+  claim @legs.size > 0 and follows(@legs[0], @layout)
+  claim every i in 1..@legs.size { follows(@legs[i], @legs[i - 1].ahead) }
+
+  // The start, the legs, the rumbles and the finish come one after another.
+  claim @legs.size > 0 and @legs[0].entry.at == starting_tick
+  claim every i in 1..@legs.size { is_over_by(@legs[i - 1], @legs[i].entry) }
+  claim @legs.size > 0 and is_over_by(@legs[@legs.size - 1], @finish)
 
 pub fn Race.winner(self) -> Ear {
   // The winner reaches the bucket at least an eighth note before the other cube.
@@ -85,6 +106,8 @@ fn reshuffle(edit ahead: List<Corridor>, edit rng: random.Rng) {
   require ahead.size >= 2
   claim is_permutation(ahead, old ahead)
   claim ahead[0] != (old ahead)[0]
+  claim ahead[0].floor != (old ahead)[0].floor
+    or every corridor in ahead { corridor.floor == ahead[0].floor }
 
   expected = ahead[0]
   rng.shuffle(edit ahead)
@@ -122,24 +145,15 @@ spec fn is_over_by(leg: Leg, next: Standing) -> Bool {
 
 pub fn run(layout: [Corridor], edit rng: random.Rng) -> Race {
   require layout.size > 0
-
-  // Both cubes run each of the hotel's corridors once, and no other.
+  proved require every corridor in layout { layout.count_of(corridor) == 1 }
   claim result.layout == layout
-  claim is_permutation(result.legs.map(leg => leg.corridor), layout)
-
-  // The route keeps to the layout until a rumble, and then to the order that the rumble left.
-  claim follows(result.legs[0], layout)
-  claim every i in 1..result.legs.size { follows(result.legs[i], result.legs[i - 1].ahead) }
-
-  // The legs, the rumbles and the finish come one after another.
-  claim every i in 1..result.legs.size { is_over_by(result.legs[i - 1], result.legs[i].entry) }
-  claim is_over_by(result.legs[result.legs.size - 1], result.finish)
 
   leader: Ear = if rng.below(2) == 0 { :left } else { :right }
   var next = Standing { leader, at: starting_tick, gap: 1 }, ahead = copy layout, legs = List<Leg>()
   while not ahead.is_empty() {
     invariant is_permutation(legs.map(leg => leg.corridor) + ahead, layout)
     invariant ahead == if legs.size == 0 { layout } else { legs[legs.size - 1].ahead }
+    invariant starting_tick == if legs.size == 0 { next.at } else { legs[0].entry.at }
     invariant if legs.size > 0 {
       follows(legs[0], layout) and is_over_by(legs[legs.size - 1], next)
     }
@@ -164,6 +178,9 @@ pub fn run(layout: [Corridor], edit rng: random.Rng) -> Race {
 }
 
 pub fn from_seed(size: hotel.HotelSize, seed: Int) -> Race {
+  // A hotel of a given size always has the same corridors.
+  claim is_permutation(result.layout, Corridor.all[..size])
+
   var rng = random.new(seed)
   layout = hotel.opening_layout(size, edit rng)
   run(layout, edit rng)

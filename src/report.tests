@@ -1,39 +1,23 @@
-import ./race { Leg, Standing }
+import ./race { from_seed }
 
+// This race has every margin, and the leader at the last doorway loses it.
 test "the commentary gives each doorway's leader, each rumble and then the winner" {
-  first = Leg {
-    corridor: :lobby,
-    entry: Standing { leader: :left, at: 48, gap: 1 },
-    rumble: 124,
-    ahead: [:attic, :service_stairs],
-  }
-
-  second = Leg {
-    corridor: :attic,
-    entry: Standing { leader: :right, at: 160, gap: 3 },
-    rumble: none,
-    ahead: [:service_stairs],
-  }
-
-  third = Leg {
-    ..second,
-    corridor: :service_stairs,
-    entry: Standing { ..second.entry, at: 232 },
-    ahead: [],
-  }
-
-  derby = Race {
-    layout: [:lobby, :service_stairs, :attic],
-    legs: [first, second, third],
-    finish: Standing { leader: :left, at: 332, gap: 2 },
-  }
-
-  expect commentary(derby, Cubes("Chip", "Berg")) == """
+  expect commentary(from_seed(8, 60), Cubes("Chip", "Berg")) == """
     Lobby (tile)              Chip by a drip
+    West Wing (carpet)        Berg by a drip
+    Ballroom (boards)         Berg by a puddle
+    Service Stairs (stairs)   Berg by a splash
+    Kitchen (tile)            Berg by a splash
+    East Wing (carpet)        Berg by a drip
       ~ The ice machine rumbles, and the last 2 corridors change order. ~
-    Attic (boards)            Berg by a puddle
-    Service Stairs (stairs)   Berg by a puddle
+    Fire Escape (stairs)      Berg by a drip
+    Billiard Room (boards)    Berg by a splash
 
-    Chip wins by a splash, in the left ear!
+    Chip wins by a drip, in the left ear!
     """
+}
+
+test "the last line gives the margin at the bucket" {
+  expect commentary(from_seed(8, 2), Cubes("Chip", "Berg"))
+    .ends_with("\n\nBerg wins by a splash, in the right ear!")
 }
