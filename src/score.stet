@@ -1,4 +1,6 @@
 // What each cube plays, tick by tick. The score knows nothing of seconds or hertz.
+part score_terms
+
 import random
 import ./hotel { Corridor, Floor }
 import ./knock { Surface }
@@ -29,13 +31,25 @@ fn strokes(mark: u8, tick: Int, surface: Surface) -> List<Note> {
 
 // On stairs the cube tumbles down an octave in each bar, like a fill around a drum kit.
 fn slope(floor: Floor, ticks_into_bar: Int) -> F64 {
+  claim floor == :stairs or result == 1.0
+
   if floor == :stairs { 2.0.pow(0.5 - F64(ticks_into_bar) / F64(bar)) } else { 1.0 }
 }
 
 fn corridor_notes(corridor: Corridor, entry: Int) -> List<Note> {
+  claim spans(result, entry, entry + 64)
+  claim plays(result, corridor, entry, 64)
+
+  prove corridor.rhythm.size == 16
   var notes = List<Note>()
   for bar_start in entry..entry + corridor_ticks by bar {
+    invariant spans(notes, entry, bar_start)
+    invariant plays(notes, corridor, entry, bar_start - entry)
+
     for step, mark in corridor.rhythm.bytes {
+      invariant spans(notes, entry, bar_start + 2 * step)
+      invariant plays(notes, corridor, entry, bar_start + 2 * step - entry)
+
       for note in strokes(mark, bar_start + 2 * step, surface_of(corridor.floor)) {
         interval = note.interval * slope(corridor.floor, note.tick - bar_start)
         notes.push(Note { ..note, interval })
@@ -65,9 +79,16 @@ fn tune_for(name: Str) -> Tune {
 // The leader clinks its tune boldly, and tops it with the octave. That fills an eighth note, which
 // is the narrowest lead, so the other cube's softer answer never starts before it's finished.
 fn flourish(tune: Tune, start: Int, is_leading: Bool) -> List<Note> {
+  claim spans(result, start, start + 4)
+  claim result.size > 0 and result[0].tick == start
+  claim every note in result { note.surface == :door_frame }
+
   force = if is_leading { 1.0 } else { 0.6 }
   var notes = List<Note>()
   for i, interval in tune {
+    invariant notes.size == i
+    invariant every j, note in notes { note.tick == start + j and note.surface == :door_frame }
+
     notes.push(Note { tick: start + i, surface: :door_frame, interval, force })
   }
 
@@ -81,8 +102,13 @@ fn flourish(tune: Tune, start: Int, is_leading: Bool) -> List<Note> {
 // Each cube clinks its tune alone, left and then right, and they count four together. The
 // beat of silence before that gives wireless headphones time to wake.
 fn introduction(tune: Tune, ear: Ear) -> List<Note> {
+  claim spans(result, 0, 48)
+  claim every note in result { not is_accent(note) }
+
   var notes = flourish(tune, if ear == :left { beat } else { 5 * eighth }, is_leading: true)
   for count in 0..4 {
+    invariant spans(notes, 0, bar + count * eighth)
+
     notes.push(Note { tick: bar + count * eighth, surface: :boards, force: 0.7 })
   }
 
@@ -91,12 +117,30 @@ fn introduction(tune: Tune, ear: Ear) -> List<Note> {
 
 // A cube that's held up in a doorway spins on the spot, which faintly keeps the pulse going.
 fn skid(start: Int, end: Int) -> List<Note> {
+  claim spans(result, start, end)
+  claim every note in result { not is_accent(note) }
+
   var notes = List<Note>()
-  for tick in start..end by 2 { notes.push(Note { tick, surface: :tile, force: 0.15 }) }
+  for tick in start..end by 2 {
+    invariant spans(notes, start, min(tick, end))
+
+    notes.push(Note { tick, surface: :tile, force: 0.15 })
+  }
+
   notes
 }
 
 fn leg_notes(leg: Leg, ear: Ear, tune: Tune) -> List<Note> {
+  claim spans(result, entry_of(leg, ear), entry_of(leg, ear) + 72)
+  claim plays(result, leg.corridor, entry_of(leg, ear), 64)
+  claim any note in result {
+    note.tick == entry_of(leg, ear) + 64 and note.surface == :door_frame
+  }
+
+  claim every note in result {
+    if is_accent(note) { is_inside(note.tick, leg, ear) }
+  }
+
   doorway = leg.doorway()
   corridor_notes(leg.corridor, leg.entry.tick(ear))
     + flourish(tune, doorway.tick(ear), is_leading: doorway.leader == ear)
@@ -104,6 +148,9 @@ fn leg_notes(leg: Leg, ear: Ear, tune: Tune) -> List<Note> {
 
 // A drum roll that swells from the last doorway to the bucket.
 fn home_straight(start: Int, end: Int) -> List<Note> {
+  claim spans(result, start, end)
+  claim every note in result { not is_accent(note) }
+
   List.filled_by(end - start, i => {
     Note { tick: start + i, surface: :tile, force: 0.2 + 0.5 * F64(i) / F64(end - start) }
   })
@@ -112,6 +159,9 @@ fn home_straight(start: Int, end: Int) -> List<Note> {
 // The winner rings the empty bucket, bounces, and takes a bow. The other cube lands on top of it,
 // which muffles the ring.
 fn homecoming(tune: Tune, arrival: Int, is_winner: Bool) -> List<Note> {
+  claim spans(result, arrival, arrival + 48)
+  claim every note in result { not is_accent(note) }
+
   ring = Note { tick: arrival, surface: :bucket, force: 1.2 }
   if not is_winner { return [Note { ..ring, force: 0.3 }] }
 
@@ -121,6 +171,9 @@ fn homecoming(tune: Tune, arrival: Int, is_winner: Bool) -> List<Note> {
   }
 
   for bow in 0..3 {
+    invariant spans(notes, arrival, arrival + bar + bow * 6 - 2)
+    invariant every note in notes { not is_accent(note) }
+
     notes += flourish(tune, arrival + bar + bow * 6, is_leading: true)
   }
 
@@ -132,17 +185,55 @@ pub fn last_tick(race: Race) -> Int { race.finish.at + 2 * bar }
 
 // Returns all that one cube plays, in order.
 pub fn part(race: Race, ear: Ear, name: Str) -> List<Note> {
+  // The cube plays one note at a time, and each corridor's rhythm when it gets there.
+  claim spans(result, 0, race.finish.at + 64)
+  claim every leg in race.legs { runs(result, leg, ear) }
+
+  // It doesn't play a corridor's rhythm at any other time.
+  claim every note in result {
+    if is_accent(note) {
+      any leg in race.legs { is_inside(note.tick, leg, ear) }
+    }
+  }
+
   tune = tune_for(name)
   var notes = introduction(tune, ear)
+  spec var played_until = 48
   for i, leg in race.legs {
+    invariant played_until == if i == 0 { 48 } else { end_of(race.legs[i - 1], ear) }
+    invariant played_until >= 0 and spans(notes, 0, played_until)
+    invariant every j in 0..i { has_run(notes, race.legs[j], ear, played_until) }
+    invariant every note in notes {
+      if is_accent(note) {
+        any done in race.legs { is_inside(note.tick, done, ear) }
+      }
+    }
+
+    spec earlier = notes
     if i > 0 {
       notes += skid(race.legs[i - 1].free_at(ear), leg.entry.tick(ear))
     }
 
+    prove played_until <= entry_of(leg, ear)
+    prove if leg.rumble is some(start) { entry_of(leg, ear) + 72 <= start }
+    spec waited = notes
+    prove spans(waited, 0, entry_of(leg, ear))
     notes += leg_notes(leg, ear, tune)
+    prove runs(notes, leg, ear)
+    prove every j in 0..i { has_run(notes, race.legs[j], ear, end_of(leg, ear)) } by {
+      stays_run(earlier, notes, race.legs[j], ear, played_until)
+    }
+
+    spec played_until = end_of(leg, ear)
   }
 
+  spec earlier = notes
   arrival = race.finish.tick(ear)
   notes += home_straight(race.legs[race.legs.size - 1].free_at(ear), arrival)
-  notes + homecoming(tune, arrival, is_winner: race.winner() == ear)
+  notes += homecoming(tune, arrival, is_winner: race.winner() == ear)
+  prove every leg in race.legs { runs(notes, leg, ear) } by {
+    stays_run(earlier, notes, leg, ear, played_until)
+  }
+
+  notes
 }

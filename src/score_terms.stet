@@ -1,0 +1,93 @@
+// The terms that the score's claims use. They spell out their own numbers, such as 32 ticks to a
+// bar, so that a slip in the code can't change them too.
+part of score
+
+// The notes come one at a time, from the tick `start` until just before `end`.
+spec fn spans(notes: [Note], start: Int, end: Int) -> Bool {
+  (every note in notes { start <= note.tick < end })
+    and every i in 1..notes.size { notes[i - 1].tick < notes[i].tick }
+}
+
+// Whether a rhythm has a knock this many ticks into its corridor.
+spec fn has_knock(corridor: Corridor, offset: Int) -> Bool {
+  mark = corridor.rhythm.bytes.get(offset % 32 / 2) else '.'
+  mark == 'r' or (mark != '.' and offset % 2 == 0)
+}
+
+// The note is the knock that the rhythm has there: on its floor, as strong and as high or low.
+spec fn is_as_written(note: Note, corridor: Corridor, offset: Int) -> Bool {
+  mark = corridor.rhythm.bytes.get(offset % 32 / 2) else '.'
+  has_knock(corridor, offset)
+    and note.surface.name == corridor.floor.name
+    and is_struck_as(note, mark)
+    and identical(
+      note.interval,
+      (if mark == 'o' { 0.75 } else { 1.0 }) * slope(corridor.floor, offset % 32),
+    )
+}
+
+spec fn is_struck_as(note: Note, mark: u8) -> Bool {
+  match mark {
+    'X' => note.force == 1.0
+    'o' => 0.7 <= note.force <= 0.8
+    else => 0.4 <= note.force <= 0.6
+  }
+}
+
+// For `length` ticks from `entry`, the notes are the corridor's rhythm, with none added or missing.
+spec fn plays(notes: [Note], corridor: Corridor, entry: Int, length: Int) -> Bool {
+  (every note in notes {
+    if entry <= note.tick < entry + length { is_as_written(note, corridor, note.tick - entry) }
+  })
+    and every tick in entry..entry + length {
+      if has_knock(corridor, tick - entry) {
+        any note in notes { note.tick == tick }
+      }
+    }
+}
+
+// Every rhythm has an accent on its floor, so notes without one can't be taken for a corridor.
+spec fn is_accent(note: Note) -> Bool {
+  note.surface is :tile | :carpet | :boards | :stairs and note.force > 0.8
+}
+
+const has_accents: Bool = Corridor.all.all(corridor => corridor.rhythm.has('X'))
+
+pub proof fn every_rhythm_has_an_accent() { claim has_accents }
+
+// When a cube enters a leg's corridor, and when it has left the doorway and any rumble is over.
+spec fn entry_of(leg: Leg, ear: Ear) -> Int {
+  leg.entry.at + if ear == leg.entry.leader { 0 } else { 4 * leg.entry.gap }
+}
+
+spec fn end_of(leg: Leg, ear: Ear) -> Int {
+  if leg.rumble is some(start) { start + 32 } else { entry_of(leg, ear) + 72 }
+}
+
+spec fn is_inside(tick: Int, leg: Leg, ear: Ear) -> Bool {
+  entry_of(leg, ear) <= tick < entry_of(leg, ear) + 64
+}
+
+// The cube plays the leg's rhythm twice, clinks as it reaches the doorway, and is silent during any
+// rumble.
+spec fn runs(notes: [Note], leg: Leg, ear: Ear) -> Bool {
+  entry = entry_of(leg, ear)
+  plays(notes, leg.corridor, entry, 64)
+    and (any note in notes { note.tick == entry + 64 and note.surface == :door_frame })
+    and if leg.rumble is some(start) {
+      every note in notes { not (start <= note.tick < start + 32) }
+    }
+}
+
+// The leg has been run, and was over by the tick `now`.
+spec fn has_run(notes: [Note], leg: Leg, ear: Ear, now: Int) -> Bool {
+  runs(notes, leg, ear) and entry_of(leg, ear) + 64 <= now and end_of(leg, ear) <= now
+}
+
+// Notes that come after a leg is over can't spoil it.
+proof fn stays_run(earlier: [Note], notes: [Note], leg: Leg, ear: Ear, now: Int) {
+  require has_run(earlier, leg, ear, now)
+  require earlier.size <= notes.size and identical(notes[..earlier.size], earlier)
+  require every i in earlier.size..notes.size { notes[i].tick >= now }
+  claim runs(notes, leg, ear)
+}
