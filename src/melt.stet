@@ -9,13 +9,18 @@ pub type Tick = Int where 0 <= it <= 10_000
 
 type Nanoseconds = Int where 1 <= it <= 1_000_000_000
 
+// Even at the end of the quickest race, a tick lasts this many nanoseconds.
+const shortest_tick = 26_000_000
+
 // Each tick is shorter than the one before by `shortening`, until the tick `end`.
-pub type Melt { first_tick: Nanoseconds, shortening: Nanoseconds, end: Tick }
+pub type Melt { first_tick: Nanoseconds, shortening: Nanoseconds, pub readonly end: Tick }
   where shortening * end < first_tick
+  claim @first_tick - @shortening * @end >= shortest_tick
 
 // By the end, a tick has lost two sevenths of its length, so the tempo is up by 40%.
 pub fn Melt.new(tempo: Tempo, end: Tick) -> Melt {
   require end > 0
+  claim result.end == end
 
   first_tick = 60_000_000_000 / (tempo * beat)
   Melt { first_tick, shortening: first_tick * 2 / 7 / end, end }
@@ -30,7 +35,7 @@ fn Melt.nanoseconds(self, tick: Tick) -> Int {
 // The quickening never lets a later knock be heard before an earlier one.
 pub proof fn keeps_order(melt: Melt, earlier: Tick, later: Tick) {
   require earlier < later <= melt.end
-  claim melt.nanoseconds(earlier) < melt.nanoseconds(later)
+  claim melt.nanoseconds(later) - melt.nanoseconds(earlier) >= (later - earlier) * shortest_tick
 
   if earlier < later - 1 { keeps_order(melt, earlier, later - 1) }
 }
@@ -44,8 +49,23 @@ pub proof fn only_quickens(melt: Melt, tick: Tick) {
 
 pub fn Melt.seconds(self, tick: Tick) -> F64 { F64(@nanoseconds(tick)) / 1e9 }
 
+// In seconds too, a later tick comes later. The narrowest lead, of four ticks, is a tenth of one.
+pub proof fn ticks_stay_apart(melt: Melt, earlier: Tick, later: Tick) {
+  require earlier < later <= melt.end
+  claim melt.seconds(earlier) < melt.seconds(later)
+  claim if later - earlier >= 4 { melt.seconds(later) - melt.seconds(earlier) >= 0.1 }
+
+  keeps_order(melt, earlier, later)
+}
+
 // A cube's width, as a share of what it started with. Its pitch goes up as that goes down.
 pub fn Melt.size(self, tick: Tick) -> F64 { 1.0 - 0.42 * F64(tick) / F64(@end) }
+
+// A cube is smaller at every later tick, and is never gone.
+pub proof fn only_shrinks(melt: Melt, earlier: Tick, later: Tick) {
+  require earlier < later <= melt.end
+  claim 0.5 < melt.size(later) < melt.size(earlier)
+}
 
 test "a race starts at its tempo, and ends 40% quicker" (tempo: Tempo) {
   melt = Melt(tempo, 1400)
