@@ -103,7 +103,7 @@ fn flourish(tune: Tune, start: Int, is_leading: Bool) -> List<Note> {
 // beat of silence before that gives wireless headphones time to wake.
 fn introduction(tune: Tune, ear: Ear) -> List<Note> {
   claim spans(result, 0, 48)
-  claim every note in result { not is_accent(note) }
+  claim every note in result { is_on_the_way(note) and not is_accent(note) }
 
   var notes = flourish(tune, if ear == :left { beat } else { 5 * eighth }, is_leading: true)
   for count in 0..4 {
@@ -118,7 +118,7 @@ fn introduction(tune: Tune, ear: Ear) -> List<Note> {
 // A cube that's held up in a doorway spins on the spot, which faintly keeps the pulse going.
 fn skid(start: Int, end: Int) -> List<Note> {
   claim spans(result, start, end)
-  claim every note in result { not is_accent(note) }
+  claim every note in result { is_on_the_way(note) and not is_accent(note) }
 
   var notes = List<Note>()
   for tick in start..end by 2 {
@@ -133,6 +133,7 @@ fn skid(start: Int, end: Int) -> List<Note> {
 fn leg_notes(leg: Leg, ear: Ear, tune: Tune) -> List<Note> {
   claim spans(result, entry_of(leg, ear), entry_of(leg, ear) + 72)
   claim plays(result, leg.corridor, entry_of(leg, ear), 64)
+  claim every note in result { is_on_the_way(note) }
   claim any note in result {
     note.tick == entry_of(leg, ear) + 64 and note.surface == :door_frame
   }
@@ -149,7 +150,7 @@ fn leg_notes(leg: Leg, ear: Ear, tune: Tune) -> List<Note> {
 // A drum roll that swells from the last doorway to the bucket.
 fn home_straight(start: Int, end: Int) -> List<Note> {
   claim spans(result, start, end)
-  claim every note in result { not is_accent(note) }
+  claim every note in result { is_on_the_way(note) and not is_accent(note) }
 
   List.filled_by(end - start, i => {
     Note { tick: start + i, surface: :tile, force: 0.2 + 0.5 * F64(i) / F64(end - start) }
@@ -161,6 +162,7 @@ fn home_straight(start: Int, end: Int) -> List<Note> {
 fn homecoming(tune: Tune, arrival: Int, is_winner: Bool) -> List<Note> {
   claim spans(result, arrival, arrival + 48)
   claim every note in result { not is_accent(note) }
+  claim comes_home(result, arrival, is_winner)
 
   ring = Note { tick: arrival, surface: :bucket, force: 1.2 }
   if not is_winner { return [Note { ..ring, force: 0.3 }] }
@@ -173,6 +175,7 @@ fn homecoming(tune: Tune, arrival: Int, is_winner: Bool) -> List<Note> {
   for bow in 0..3 {
     invariant spans(notes, arrival, arrival + bar + bow * 6 - 2)
     invariant every note in notes { not is_accent(note) }
+    invariant comes_home(notes, arrival, is_winner)
 
     notes += flourish(tune, arrival + bar + bow * 6, is_leading: true)
   }
@@ -196,11 +199,15 @@ pub fn part(race: Race, ear: Ear, name: Str) -> List<Note> {
     }
   }
 
+  // It hits the bucket as it finishes, and rings it out only if it has won.
+  claim comes_home(result, race.finish.tick(ear), is_winner: race.winner() == ear)
+
   tune = tune_for(name)
   var notes = introduction(tune, ear)
   spec var played_until = 48
   for i, leg in race.legs {
     invariant played_until == if i == 0 { 48 } else { end_of(race.legs[i - 1], ear) }
+    invariant every note in notes { is_on_the_way(note) }
     invariant played_until >= 0 and spans(notes, 0, played_until)
     invariant every j in 0..i { has_run(notes, race.legs[j], ear, played_until) }
     invariant every note in notes {

@@ -79,6 +79,18 @@ spec fn runs(notes: [Note], leg: Leg, ear: Ear) -> Bool {
     }
 }
 
+// The note is on a floor or a door frame, and so can't be taken for the bucket or the ice machine.
+spec fn is_on_the_way(note: Note) -> Bool { note.surface is not :bucket | :machine }
+
+// The cube hits the bucket at the tick `arrival` and no other: hard if it has won, and else softly.
+pub spec fn comes_home(notes: [Note], arrival: Int, is_winner: Bool) -> Bool {
+  force = if is_winner { 1.2 } else { 0.3 }
+  (any note in notes { note.surface == :bucket }) and every note in notes {
+    is_on_the_way(note)
+      or (note.surface == :bucket and note.tick == arrival and note.force == force)
+  }
+}
+
 // The leg has been run, and was over by the tick `now`.
 spec fn has_run(notes: [Note], leg: Leg, ear: Ear, now: Int) -> Bool {
   runs(notes, leg, ear) and entry_of(leg, ear) + 64 <= now and end_of(leg, ear) <= now
