@@ -58,6 +58,14 @@ pub proof fn ticks_stay_apart(melt: Melt, earlier: Tick, later: Tick) {
   keeps_order(melt, earlier, later)
 }
 
+// Proofs about seconds need a range, to bound their rounding.
+pub proof fn seconds_are_in_range(melt: Melt, tick: Tick) {
+  require tick <= melt.end
+  claim 0.0 <= melt.seconds(tick) <= 1e5
+
+  if tick > 0 { keeps_order(melt, 0, tick) }
+}
+
 // A cube's width, as a share of what it started with. Its pitch goes up as that goes down.
 pub fn Melt.size(self, tick: Tick) -> F64 { 1.0 - 0.42 * F64(tick) / F64(@end) }
 

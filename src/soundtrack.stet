@@ -4,8 +4,8 @@ part soundtrack_terms
 import random
 import ./cubes { Cubes }
 import ./knock { Knock }
-import ./melt { Melt, Tempo, ticks_stay_apart }
-import ./race { Ear, Race, rumble_ticks }
+import ./melt { Melt, Tempo, seconds_are_in_range, ticks_stay_apart }
+import ./race { Ear, Leg, Race, rumble_ticks }
 import ./score
 
 // The cubes are a fifth apart, so that they can be told apart even on a loudspeaker.
@@ -50,13 +50,25 @@ const cubes_in_a_rumble = 400
 // Fresh cubes of all sizes pour into the machine's bin, all around the listener. They swell to a
 // flood and thin out to a trickle, so the corridor after it starts clean.
 fn rumble(start: F64, end: F64, edit rng: random.Rng) -> List<Knock> {
+  claim result.size >= 200
   claim every knock in result { knock.surface == :machine }
+  claim if 0.0 <= start <= end <= 1e5 {
+    every knock in result { is_between(knock, start, end) }
+  }
 
   var pour = List<Knock>()
-  for _ in 0..cubes_in_a_rumble {
+  for count in 0..cubes_in_a_rumble {
+    invariant pour.size == count
+    invariant if 0.0 <= start <= end <= 1e5 {
+      every knock in pour { is_between(knock, start, end) }
+    }
+
     share = (rng.float() + rng.float()) / 2.0 * (0.6 + 0.4 * rng.float())
+    at = start + (end - start) * share
+    prove 0.0 <= share <= 1.000_000_000_001
+    prove if 0.0 <= start <= end <= 1e5 { start - 1e-6 <= at <= end + 1e-6 }
     pour.push(Knock {
-      at: start + (end - start) * share,
+      at,
       surface: :machine,
       pitch: 900.0 * 3.0.pow(rng.float()),
       force: 0.08 + 0.22 * rng.float(),
@@ -78,6 +90,9 @@ pub fn knocks(race: Race, cubes: Cubes, tempo: Tempo, edit rng: random.Rng) -> L
     Melt(tempo, score.last_tick(race)),
   )
 
+  // The ice machine is heard at every reshuffle, and at no other time.
+  claim rumbles_with(result, race.legs, Melt(tempo, score.last_tick(race)))
+
   // The winner is the cube that's heard to win.
   claim is_won_in(result, race.winner())
 
@@ -86,10 +101,21 @@ pub fn knocks(race: Race, cubes: Cubes, tempo: Tempo, edit rng: random.Rng) -> L
   right = score.part(race, :right, cubes.name(:right))
   var all = perform(left, :left, melt, edit rng)
   all += perform(right, :right, melt, edit rng)
-  for start in race.legs.filter_map(leg => leg.rumble) {
+  prove every knock in all { knock.surface != :machine }
+  for i, leg in race.legs {
     invariant is_mix(all, left, right, melt)
+    invariant rumbles_with(all, race.legs[..i], melt)
 
-    all += rumble(melt.seconds(start), melt.seconds(start + rumble_ticks), edit rng)
+    start = leg.rumble else continue
+    spec earlier = all
+    pour = rumble(melt.seconds(start), melt.seconds(start + rumble_ticks), edit rng)
+    all += pour
+    proof seconds_are_in_range(melt, start)
+    proof seconds_are_in_range(melt, start + 32)
+    proof ticks_stay_apart(melt, start, start + 32)
+    prove every knock in pour { is_rumble_of(knock, leg, melt) }
+    proof one_more_rumble(earlier, pour, race.legs[..i], leg, melt)
+    prove identical(race.legs[..i + 1], race.legs[..i] + [leg])
   }
 
   proof winner_is_heard(

@@ -31,6 +31,33 @@ spec fn is_mix(knocks: [Knock], left: [score.Note], right: [score.Note], melt: M
     and every knock in knocks[both..] { knock.surface == :machine }
 }
 
+// The knock falls between these times, give or take a microsecond of rounding.
+spec fn is_between(knock: Knock, start: F64, end: F64) -> Bool {
+  start - 1e-6 <= knock.at <= end + 1e-6
+}
+
+// The knock comes from the ice machine, in the bar that this leg leaves for a rumble.
+spec fn is_rumble_of(knock: Knock, leg: Leg, melt: Melt) -> Bool {
+  knock.surface == :machine
+    and leg.rumble is some(start)
+    and 0 <= start <= melt.end - 32
+    and is_between(knock, melt.seconds(start), melt.seconds(start + 32))
+}
+
+// Each of these legs' rumbles is heard, and the ice machine is silent otherwise.
+spec fn rumbles_with(knocks: [Knock], legs: [Leg], melt: Melt) -> Bool {
+  (every leg in legs {
+    if leg.rumble is not none {
+      any knock in knocks { is_rumble_of(knock, leg, melt) }
+    }
+  })
+    and every knock in knocks {
+      if knock.surface == :machine {
+        any leg in legs { is_rumble_of(knock, leg, melt) }
+      }
+    }
+}
+
 // The bucket rings in this ear, and in the other it's only heard later and far more softly.
 pub spec fn is_won_in(knocks: [Knock], ear: Ear) -> Bool {
   any ring in knocks {
@@ -40,6 +67,14 @@ pub spec fn is_won_in(knocks: [Knock], ear: Ear) -> Bool {
       }
     }
   }
+}
+
+proof fn one_more_rumble(knocks: [Knock], pour: [Knock], legs: [Leg], leg: Leg, melt: Melt) {
+  require rumbles_with(knocks, legs, melt)
+  require pour.size > 0, every knock in pour { is_rumble_of(knock, leg, melt) }
+  claim rumbles_with(knocks + pour, legs + [leg], melt)
+
+  prove is_rumble_of((knocks + pour)[knocks.size], leg, melt)
 }
 
 // If each part hits the bucket as it should, the mix is won in the ear that gets there first.
