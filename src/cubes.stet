@@ -18,6 +18,11 @@ fn checked_name(typed: Str) -> Text {
 }
 
 pub fn Cubes.new(left: Str, right: Str) -> Cubes {
+  // Each name goes in the ear that it was given for.
+  claim if succeeds {
+    result.name(:left) == unicode.trim(left) and result.name(:right) == unicode.trim(right)
+  }
+
   cubes = Cubes { left: checked_name(left), right: checked_name(right) }
   if unicode.name_key(left) == unicode.name_key(right) { fail NameProblem.same }
   cubes

@@ -33,6 +33,49 @@ Options is cli.Cli {
 }
 
 fn main() -> u8 {
+  // The race depends on nothing but the hotel's size and its number, so not on names or tempo.
+  claim race.from_seed.calls.size <= 1
+  claim before race.from_seed(size, seed) {
+    any cli.read<Options>(_, _, _, _, _) returned options {
+      size == options.corridors
+        and if options.seed is some(chosen) {
+          seed == chosen
+        } else {
+          Random.below(1_000_000) returned seed
+        }
+    }
+  }
+
+  // What's saved is the sound of that race, and nothing else touches a file.
+  claim never uses files except [io.save]
+  claim before io.save(_, saved) {
+    any race.from_seed(_, _) returned derby {
+      any soundtrack.knocks(played, _, _, _) returned knocks {
+        played == derby
+          and soundtrack.is_won_in(knocks, derby.winner())
+          and saved == wav.encode(knock.render(knocks))
+      }
+    }
+  }
+
+  // Nothing is printed until it's saved, and then the last line names that same race's winner.
+  claim before Console.print(_) { io.save(_, _) returned _ or cli.report called }
+  claim if result == 0 and cli.report never called {
+    any cli.read<Options>(_, _, _, _, _) returned options {
+      any race.from_seed(_, _) returned derby {
+        options.no_spoilers
+          or (io.printed() is some(out)
+            and out.size > 0
+            and report.announces(
+              out[..out.size - 1],
+              Cubes(options.left, options.right),
+              derby.winner(),
+              derby.finish.gap,
+            ))
+      }
+    }
+  }
+
   options = cli.read<Options>("derby") catch e { return cli.report(e) }
   racers = Cubes(options.left, options.right) catch problem {
     return cli.report(cli.invalid("derby", problem.message))

@@ -1,6 +1,6 @@
 // What's printed about a race.
 import ./cubes { Cubes }
-import ./race { Gap, Race }
+import ./race { Ear, Gap, Race }
 
 table margin(gap: Gap) -> Str {
   1 => "a drip"
@@ -17,8 +17,16 @@ pub fn card(cubes: Cubes, seed: Int) -> Text {
     """
 }
 
+// The text's last line says that the cube in this ear has won, by this much.
+pub spec fn announces(text: [u8], cubes: Cubes, ear: Ear, gap: Gap) -> Bool {
+  side = if ear == :left { "left" } else { "right" }
+  text.ends_with("\n{cubes.name(ear)} wins by {margin(gap)}, in the {side} ear!")
+}
+
 // Lists who led at each doorway, and ends with the winner.
 pub fn commentary(race: Race, cubes: Cubes) -> Text {
+  claim announces(result, cubes, race.winner(), race.finish.gap)
+
   var lines = List<Text>()
   for leg in race.legs {
     place = "{leg.corridor.title} ({leg.corridor.floor.name})"
