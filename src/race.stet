@@ -94,6 +94,15 @@ fn jostle(ready: Standing, edit rng: random.Rng) -> Standing {
   Standing { ..ready, at: ready.at + max(ready.gap - gap, 0) * eighth, gap }
 }
 
+// A doorway favors neither ear: with the cubes swapped, the same luck gives the swapped outcome.
+pub fn jostles_evenly(ready: Standing, rng: random.Rng) -> Bool {
+  claim result
+
+  var luck = rng, same_luck = rng
+  swapped = jostle(Standing { ..ready, leader: ready.leader.other }, edit same_luck)
+  jostle(ready, edit luck) == Standing { ..swapped, leader: swapped.leader.other }
+}
+
 // The first rumble lets the floors' cycle come around and start again, and then one comes every
 // few corridors, while there are still two to swap.
 fn is_rumble_due(corridors_run: Int, corridors_ahead: Int) -> Bool {
@@ -143,12 +152,12 @@ spec fn is_over_by(leg: Leg, next: Standing) -> Bool {
   }
 }
 
-pub fn run(layout: [Corridor], edit rng: random.Rng) -> Race {
+// `leader` is the cube that starts first.
+fn run(layout: [Corridor], leader: Ear, edit rng: random.Rng) -> Race {
   require layout.size > 0
   proved require every corridor in layout { layout.count_of(corridor) == 1 }
   claim result.layout == layout
 
-  leader: Ear = if rng.below(2) == 0 { :left } else { :right }
   var next = Standing { leader, at: starting_tick, gap: 1 }, ahead = copy layout, legs = List<Leg>()
   while not ahead.is_empty() {
     invariant is_permutation(legs.map(leg => leg.corridor) + ahead, layout)
@@ -183,5 +192,6 @@ pub fn from_seed(size: hotel.HotelSize, seed: Int) -> Race {
 
   var rng = random.new(seed)
   layout = hotel.opening_layout(size, edit rng)
-  run(layout, edit rng)
+  leader: Ear = if rng.below(2) == 0 { :left } else { :right }
+  run(layout, leader, edit rng)
 }

@@ -18,6 +18,33 @@ test "neither ear has the edge, and nor does the cube that starts first" {
   expect 930 <= races.count(race => race.winner() == race.legs[0].entry.leader) <= 1070
 }
 
+// Counting wins would miss an edge of a few percent. This leaves only the toss for who starts.
+test "if the other cube starts first, the race is its mirror image" (
+  size: hotel.HotelSize,
+  seed: u32,
+) {
+  var luck = random.new(seed), same_luck = random.new(seed)
+  race = run(Corridor.all[..size], :left, edit luck)
+  mirror = run(Corridor.all[..size], :right, edit same_luck)
+  expect mirror.legs == race.legs.map(leg => Leg { ..leg, entry: swapped(leg.entry) })
+  expect mirror.finish == swapped(race.finish)
+}
+
+fn swapped(standing: Standing) -> Standing {
+  Standing { ..standing, leader: standing.leader.other }
+}
+
+// Chance alone would stray by about 110 times in these 60,000.
+test "a drip is lost one time in three, a splash one in four and a puddle one in five" {
+  (gap, expected) = each((1, 20_000), (2, 15_000), (3, 12_000))
+  var rng = random.new(0), lost = 0
+  for _ in 0..60_000 {
+    if jostle(Standing { leader: :left, at: 0, gap }, edit rng).leader == :right { lost += 1 }
+  }
+
+  expect (lost - expected).abs() < 400
+}
+
 test "the leader at the last doorway is the favorite, but no certainty" {
   held_on = sample().count(race => race.winner() == race.legs[14].doorway().leader)
   expect sample_size * 55 / 100 <= held_on <= sample_size * 80 / 100
