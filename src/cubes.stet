@@ -10,10 +10,20 @@ pub table NameProblem | message: LogLine {
   same                | "the cubes need different names, or nobody could tell who won"
 }
 
+// What a reader sees of a name, without such characters as a zero-width space or a soft hyphen.
+fn visible_key(name: Str) -> Text {
+  var visible = ""
+  for char in name.chars {
+    if not unicode.is_default_ignorable(char) { visible.push_char(char) }
+  }
+
+  unicode.name_key(visible)
+}
+
 fn checked_name(typed: Str) -> Text {
   name = unicode.trim(typed)
-  if name.is_empty() { fail NameProblem.blank }
   if name.chars.any(char => char.is_unsafe_to_print()) { fail NameProblem.unprintable }
+  if visible_key(name).is_empty() { fail NameProblem.blank }
   name
 }
 
@@ -24,7 +34,7 @@ pub fn Cubes.new(left: Str, right: Str) -> Cubes {
   }
 
   cubes = Cubes { left: checked_name(left), right: checked_name(right) }
-  if unicode.name_key(left) == unicode.name_key(right) { fail NameProblem.same }
+  if visible_key(left) == visible_key(right) { fail NameProblem.same }
   cubes
 }
 
@@ -38,5 +48,8 @@ pub fn Cubes.name(self, ear: Ear) -> Str {
 expect Cubes(" Chip ", "Glaçon").name(:left) == "Chip"
 expect Cubes(" Chip ", "Glaçon").name(:right) == "Glaçon"
 expect Cubes("Chip", " ") fails :blank
+expect Cubes("Chip", "\u{200b} \u{ad}") fails :blank
 expect Cubes("Chip\nwins", "Berg") fails :unprintable
 expect Cubes("Chip", " CHIP") fails :same
+expect Cubes("Chip", "Ch\u{200b}ip") fails :same
+expect Cubes("Chip", "❄\u{fe0f}").name(:right) == "❄\u{fe0f}"
