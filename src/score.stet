@@ -40,7 +40,6 @@ fn corridor_notes(corridor: Corridor, entry: Int) -> List<Note> {
   claim spans(result, entry, entry + 64)
   claim plays(result, corridor, entry, 64)
 
-  prove corridor.rhythm.size == 16
   var notes = List<Note>()
   for bar_start in entry..entry + corridor_ticks by bar {
     invariant spans(notes, entry, bar_start)
@@ -86,9 +85,6 @@ fn flourish(tune: Tune, start: Int, is_leading: Bool) -> List<Note> {
   force = if is_leading { 1.0 } else { 0.6 }
   var notes = List<Note>()
   for i, interval in tune {
-    invariant notes.size == i
-    invariant every j, note in notes { note.tick == start + j and note.surface == :door_frame }
-
     notes.push(Note { tick: start + i, surface: :door_frame, interval, force })
   }
 
@@ -107,8 +103,6 @@ fn introduction(tune: Tune, ear: Ear) -> List<Note> {
 
   var notes = flourish(tune, if ear == :left { beat } else { 5 * eighth }, is_leading: true)
   for count in 0..4 {
-    invariant spans(notes, 0, bar + count * eighth)
-
     notes.push(Note { tick: bar + count * eighth, surface: :boards, force: 0.7 })
   }
 
@@ -121,11 +115,7 @@ fn skid(start: Int, end: Int) -> List<Note> {
   claim every note in result { is_on_the_way(note) and not is_accent(note) }
 
   var notes = List<Note>()
-  for tick in start..end by 2 {
-    invariant spans(notes, start, min(tick, end))
-
-    notes.push(Note { tick, surface: :tile, force: 0.15 })
-  }
+  for tick in start..end by 2 { notes.push(Note { tick, surface: :tile, force: 0.15 }) }
 
   notes
 }
@@ -174,8 +164,6 @@ fn homecoming(tune: Tune, arrival: Int, is_winner: Bool) -> List<Note> {
 
   for bow in 0..3 {
     invariant spans(notes, arrival, arrival + bar + bow * 6 - 2)
-    invariant every note in notes { not is_accent(note) }
-    invariant comes_home(notes, arrival, is_winner)
 
     notes += flourish(tune, arrival + bar + bow * 6, is_leading: true)
   }
@@ -223,10 +211,7 @@ pub fn part(race: Race, ear: Ear, name: Str) -> List<Note> {
 
     prove played_until <= entry_of(leg, ear)
     prove if leg.rumble is some(start) { entry_of(leg, ear) + 72 <= start }
-    spec waited = notes
-    prove spans(waited, 0, entry_of(leg, ear))
     notes += leg_notes(leg, ear, tune)
-    prove runs(notes, leg, ear)
     prove every j in 0..i { has_run(notes, race.legs[j], ear, end_of(leg, ear)) } by {
       stays_run(earlier, notes, race.legs[j], ear, played_until)
     }

@@ -36,11 +36,7 @@ fn perform(notes: [score.Note], ear: Ear, melt: Melt, edit rng: random.Rng) -> L
   claim performs(result, notes, ear, melt)
 
   var played = List<Knock>()
-  for i, note in notes {
-    invariant performs(played, notes[..i], ear, melt)
-
-    played.push(play(note, ear, melt, edit rng))
-  }
+  for note in notes { played.push(play(note, ear, melt, edit rng)) }
 
   played
 }
@@ -101,9 +97,7 @@ pub fn knocks(race: Race, cubes: Cubes, tempo: Tempo, edit rng: random.Rng) -> L
   right = score.part(race, :right, cubes.name(:right))
   var all = perform(left, :left, melt, edit rng)
   all += perform(right, :right, melt, edit rng)
-  prove every knock in all { knock.surface != :machine }
   for i, leg in race.legs {
-    invariant is_mix(all, left, right, melt)
     invariant rumbles_with(all, race.legs[..i], melt)
 
     start = leg.rumble else continue
@@ -111,11 +105,8 @@ pub fn knocks(race: Race, cubes: Cubes, tempo: Tempo, edit rng: random.Rng) -> L
     pour = rumble(melt.seconds(start), melt.seconds(start + rumble_ticks), edit rng)
     all += pour
     proof seconds_are_in_range(melt, start)
-    proof seconds_are_in_range(melt, start + 32)
     proof ticks_stay_apart(melt, start, start + 32)
-    prove every knock in pour { is_rumble_of(knock, leg, melt) }
     proof one_more_rumble(earlier, pour, race.legs[..i], leg, melt)
-    prove identical(race.legs[..i + 1], race.legs[..i] + [leg])
   }
 
   proof winner_is_heard(

@@ -73,8 +73,6 @@ proof fn one_more_rumble(knocks: [Knock], pour: [Knock], legs: [Leg], leg: Leg, 
   require rumbles_with(knocks, legs, melt)
   require pour.size > 0, every knock in pour { is_rumble_of(knock, leg, melt) }
   claim rumbles_with(knocks + pour, legs + [leg], melt)
-
-  prove is_rumble_of((knocks + pour)[knocks.size], leg, melt)
 }
 
 // If each part hits the bucket as it should, the mix is won in the ear that gets there first.
