@@ -14,6 +14,7 @@
 5. Each cube stays in its own ear, and the one that clinks first at a doorway is in the lead.
 6. The cubes only ever get smaller, higher and quicker.
 7. The bet is fair: neither ear nor name has the edge.
+8. A race's number and the hotel's size always give the same race, in later versions too.
 
 ## Other rules
 - The first rumble comes after the sixth corridor, and then one after every third, while at least

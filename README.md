@@ -31,16 +31,41 @@ who won. To keep the result from yourself until the bets are in:
 - **The bucket.** After a drum roll, the winner rings it and takes a bow.
 
 ## What's proved, and what's tested
-Proved of every race as it's planned, before it's turned into notes:
-- The hotel has no corridor twice, and both cubes run each one exactly once.
-- The corridors ahead change order at every rumble and at no other time, and no cube is in a
-  corridor during a rumble.
-- The winner reaches the bucket at least an eighth note before the other cube.
+A race is planned, written out as each cube's notes, turned into a list of timed knocks, and then
+mixed into samples. The proofs go as far as that list of knocks, and the last line that's printed.
+They cover every run that finishes, and don't rule out a crash.
 
-It's also proved that the pulse only ever quickens, and never puts a later beat before an earlier one.
+### Proved
+- **The route.** A hotel of a given size always has the same corridors, and both cubes run each one
+  exactly once. The corridors ahead change order at every rumble and at no other time.
+- **The rhythms.** In each corridor a cube plays two bars of its rhythm on its floor, with no knock
+  added or missing, and with every accent, light knock and low knock as written. Every rhythm has an
+  accent, and no accent falls on a floor outside a corridor, so none is played a second time.
+- **The ears.** Each cube's knocks are its notes, one for one, on time and panned to its own ear.
+  Each cube clinks as it reaches a doorway, so the leader clinks first.
+- **The rumbles.** The ice machine sounds at every reshuffle and at no other time. Both cubes are
+  out of the corridors and play nothing until it's over.
+- **The winner.** The winner rings the bucket at least a tenth of a second before the other cube,
+  and over three times as hard. The file is mixed from that race's knocks. Unless you ask for no
+  spoilers, the last line printed gives that cube's name and ear.
+- **The melt.** The cubes only shrink, and a note's pitch goes up in proportion. The pulse only
+  quickens, and never puts a later beat before an earlier one.
+- **The bet.** The race is made from its number and the hotel's size alone, so names and tempo have
+  no say in it. A doorway treats the two ears exactly alike.
 
-Turning the plan into sound and text is only tested. That covers each corridor's rhythm, the ears,
-the flourishes, the rising pitch and the commentary, and so it covers whether the winner you hear is
-the one that's printed. For that, test/listen.py finds the bucket's ring and the rumbles in real WAV
-files. Fair odds are tested on 2,000 races. That no sample clips is checked on every run, and the
-proofs don't rule out a crash.
+### Only tested
+- **Mixing the knocks and saving them,** and so that the file sounds as the knocks say.
+  test/transcribe.stet finds the knocks in 20 real WAV files, of every hotel size. From those alone
+  it writes the whole commentary, with the corridors' order, each doorway's leader, the places of
+  the rumbles and the winner, and compares that with the printout. It goes by when the knocks fall,
+  so their strength, pitch and floor are tested on single knocks. test/listen.py finds the bucket's
+  ring and the rumbles by their sound.
+- **The commentary** above its last line, and the words for the margins.
+- **How it sounds:** that no two rhythms are alike, that stairs tumble downward, that the leader's
+  flourish is the louder and higher, and that a rumble is hundreds of cubes.
+- **That a race's number gives the same race after a change to the program.** 901 races are pinned,
+  by their route and timing. The bytes of the sound aren't, so that it can still be improved.
+- **Fair odds over a whole race.** A race is the mirror image of the one that the other cube starts,
+  and the wins are counted in 2,000 races.
+
+That no sample clips is checked on every run.
