@@ -61,6 +61,7 @@ They cover every run that finishes, and don't rule out a crash.
   so their strength, pitch and floor are tested on single knocks. test/listen.py finds the bucket's
   ring and the rumbles by their sound.
 - **The commentary** above its last line, and the words for the margins.
+- **That a valid command line is accepted,** and a wrong one refused.
 - **How it sounds:** that no two rhythms are alike, that stairs tumble downward, that the leader's
   flourish is the louder and higher, and that a rumble is hundreds of cubes.
 - **That a race's number gives the same race after a change to the program.** 901 races are pinned,
