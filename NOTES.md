@@ -26,5 +26,6 @@
 - Names and tempo have no effect on the route or the result.
 - Names are trimmed. They can't be blank, hold control characters, or differ only in case.
   Invisible characters, such as a zero-width space, don't make a name or tell two apart.
+  The flags of England, Scotland and Wales do differ, though they're spelled with such characters.
 - The sound is 16-bit stereo at 44,100 Hz, and peaks 1 dB below full scale.
 - A wrong command line exits with 2. If the file can't be saved, it exits with 1 and prints no result.

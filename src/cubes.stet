@@ -10,11 +10,23 @@ pub table NameProblem | message: LogLine {
   same                | "the cubes need different names, or nobody could tell who won"
 }
 
+// England, Scotland and Wales. Their invisible tags turn a black flag into another picture, and
+// these are the only such flags that Unicode asks fonts to draw.
+const tagged_flags: List<Text> = [
+  "🏴\u{e0067}\u{e0062}\u{e0065}\u{e006e}\u{e0067}\u{e007f}",
+  "🏴\u{e0067}\u{e0062}\u{e0073}\u{e0063}\u{e0074}\u{e007f}",
+  "🏴\u{e0067}\u{e0062}\u{e0077}\u{e006c}\u{e0073}\u{e007f}",
+]
+
 // What a reader sees of a name, without such characters as a zero-width space or a soft hyphen.
 fn visible_key(name: Str) -> Text {
   var visible = ""
-  for char in name.chars {
-    if not unicode.is_default_ignorable(char) { visible.push_char(char) }
+  for grapheme in unicode.graphemes(name) {
+    flag = tagged_flags.first_where(flag => grapheme.starts_with(flag)) else ""
+    visible.add(flag)
+    for char in grapheme.trim_prefix(flag).chars {
+      if not unicode.is_default_ignorable(char) { visible.push_char(char) }
+    }
   }
 
   unicode.name_key(visible)

@@ -8,6 +8,12 @@ test "England can race Scotland and Wales under their flags" {
   expect Cubes("Team {england}", "Team {wales}").name(:right) == "Team {wales}"
 }
 
+test "tags that draw no other flag don't tell two names apart" {
+  tags = each("\u{e0078}", "\u{e0078}\u{e007f}", "\u{fe0f}", england.trim_prefix("🏴"))
+  for name in ["Chip", "🧊", england] { expect Cubes(name, "{name}{tags}") fails :same }
+  expect Cubes("🏴", "🏴\u{e0078}\u{e0078}\u{e007f}") fails :same
+}
+
 // Returns every character that has one of Unicode's properties, as a text of its own.
 fn characters(property: Str) -> List<Text> {
   ranges = unicode.property_ranges(property) else panic("there's no such property")
