@@ -47,3 +47,11 @@ test "names with different pictures are never taken for each other" {
     expect names.get_or_insert(visible_key(name), name) == name
   }
 }
+
+test "a cube can't win with no name to be seen" {
+  expect Cubes("Chip", each("\u{2800}", "\u{fff9}", "\u{301}")) fails :blank
+}
+
+test "a no-break space or a blank doesn't tell two names apart" {
+  expect Cubes("Ice Cube", each("Ice\u{a0}Cube", "Ice Cube\u{2800}")) fails :same
+}
