@@ -55,3 +55,47 @@ test "a cube can't win with no name to be seen" {
 test "a no-break space or a blank doesn't tell two names apart" {
   expect Cubes("Ice Cube", each("Ice\u{a0}Cube", "Ice Cube\u{2800}")) fails :same
 }
+
+// Unicode has no property for symbols that are drawn as nothing, so these were found by their
+// names.
+fn gaps() -> List<Text> {
+  characters("White_Space") + ["\u{2800}", "\u{1d159}", "\u{13441}", "\u{13442}"]
+}
+
+fn unseen() -> List<Text> {
+  characters("Default_Ignorable_Code_Point") + characters("Format")
+}
+
+// A character that isn't safe to print is refused for that, before anything else is asked.
+fn printable(names: [Text]) -> List<Text> {
+  names.filter(name => not name.chars.any(char => char.is_unsafe_to_print()))
+}
+
+test "no gap, unseen character or accent makes a name, alone or together" {
+  for nothing in printable(gaps() + unseen() + characters("Nonspacing_Mark")) {
+    for name in [nothing, "{nothing} {nothing}", "\u{2800}{nothing}\u{200b}"] {
+      expect Cubes("Chip", name) fails :blank
+    }
+  }
+}
+
+test "no gap or unseen character tells two names apart, wherever it's put" {
+  for gap in printable(gaps()) {
+    for name in ["Ice{gap}Cube", "Ice {gap}Cube", "{gap}Ice Cube", "Ice Cube{gap}"] {
+      expect Cubes("Ice Cube", name) fails :same
+    }
+  }
+
+  for mark in printable(unseen()) {
+    for name in ["I{mark}ce Cube", "Ice {mark} Cube", "{mark} Ice Cube", "Ice Cube{mark}"] {
+      expect Cubes("Ice Cube", name) fails :same
+    }
+  }
+}
+
+// Without this, refusing every name would pass the two tests above.
+test "a gap inside a word, or an accent on it, makes another name" {
+  for mark in printable(gaps() + ["\u{301}"]) {
+    expect Cubes("Nowhere", "Now{mark}here").name(:right) == "Now{mark}here"
+  }
+}
