@@ -25,7 +25,8 @@
   it's lost one time in three, four or five.
 - Names and tempo have no effect on the route or the result.
 - Names are trimmed. They can't be blank, hold control characters, or differ only in case.
-  Invisible characters, such as a zero-width space, don't make a name or tell two apart.
-  The flags of England, Scotland and Wales do differ, though they're spelled with such characters.
+  Invisible characters, such as a zero-width space, don't make a name or tell two apart, except in
+  the flags of England, Scotland and Wales.
+- All gaps between a name's words count as the same gap, and an accent alone isn't a name.
 - The sound is 16-bit stereo at 44,100 Hz, and peaks 1 dB below full scale.
 - A wrong command line exits with 2. If the file can't be saved, it exits with 1 and prints no result.

@@ -18,24 +18,44 @@ const tagged_flags: List<Text> = [
   "🏴\u{e0067}\u{e0062}\u{e0077}\u{e006c}\u{e0073}\u{e007f}",
 ]
 
-// What a reader sees of a name, without such characters as a zero-width space or a soft hyphen.
-fn visible_key(name: Str) -> Text {
-  var visible = ""
+// A zero-width space or a soft hyphen, for example.
+fn is_unseen(char: Char) -> Bool {
+  unicode.is_default_ignorable(char) or unicode.category(char) == :format
+}
+
+// Unicode counts these as symbols or letters, but they're drawn as a gap: the blank Braille cell,
+// the null notehead and the two blank hieroglyphs.
+fn is_drawn_blank(char: Char) -> Bool {
+  char is '\u{2800}' | '\u{1d159}' | '\u{13441}' | '\u{13442}'
+}
+
+// What a reader sees of a name: its words, with one plain space for each gap between them.
+fn as_seen(name: Str) -> Text {
+  var seen = ""
   for grapheme in unicode.graphemes(name) {
     flag = tagged_flags.first_where(flag => grapheme.starts_with(flag)) else ""
-    visible.add(flag)
+    seen.add(flag)
     for char in grapheme.trim_prefix(flag).chars {
-      if not unicode.is_default_ignorable(char) { visible.push_char(char) }
+      if not is_unseen(char) {
+        seen.push_char(if is_drawn_blank(char) { ' ' } else { char })
+      }
     }
   }
 
-  unicode.name_key(visible)
+  unicode.words(seen).join(" ")
+}
+
+fn visible_key(name: Str) -> Text { unicode.name_key(as_seen(name)) }
+
+// An accent takes up no room, so it needs something to sit on.
+fn looks_blank(name: Str) -> Bool {
+  as_seen(name).chars.all(char => char == ' ' or unicode.char_width(char) == 0)
 }
 
 fn checked_name(typed: Str) -> Text {
   name = unicode.trim(typed)
   if name.chars.any(char => char.is_unsafe_to_print()) { fail NameProblem.unprintable }
-  if visible_key(name).is_empty() { fail NameProblem.blank }
+  if looks_blank(name) { fail NameProblem.blank }
   name
 }
 
