@@ -46,6 +46,13 @@ fn main() -> u8 {
     }
   }
 
+  // It's played at the tempo that was asked for, with each name's tune in the ear it was given for.
+  claim before soundtrack.knocks(_, named, tempo, _) {
+    any cli.read<Options>(_, _, _, _, _) returned options {
+      named == Cubes(options.left, options.right) and tempo == options.tempo
+    }
+  }
+
   // What's saved is the sound of that race, and nothing else touches a file.
   claim never uses files except [io.save]
   claim before io.save(_, saved) {
