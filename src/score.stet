@@ -80,7 +80,7 @@ fn tune_for(name: Str) -> Tune {
 fn flourish(tune: Tune, start: Int, is_leading: Bool) -> List<Note> {
   claim spans(result, start, start + 4)
   claim result.size > 0 and result[0].tick == start
-  claim every note in result { note.surface == :door_frame }
+  claim every note in result { is_clink(note) }
 
   force = if is_leading { 1.0 } else { 0.6 }
   var notes = List<Note>()
@@ -124,9 +124,7 @@ fn leg_notes(leg: Leg, ear: Ear, tune: Tune) -> List<Note> {
   claim spans(result, entry_of(leg, ear), entry_of(leg, ear) + 72)
   claim plays(result, leg.corridor, entry_of(leg, ear), 64)
   claim every note in result { is_on_the_way(note) }
-  claim any note in result {
-    note.tick == entry_of(leg, ear) + 64 and note.surface == :door_frame
-  }
+  claim any note in result { note.tick == entry_of(leg, ear) + 64 and is_clink(note) }
 
   claim every note in result {
     if is_accent(note) { is_inside(note.tick, leg, ear) }

@@ -68,12 +68,15 @@ spec fn is_inside(tick: Int, leg: Leg, ear: Ear) -> Bool {
   entry_of(leg, ear) <= tick < entry_of(leg, ear) + 64
 }
 
+// A clink is on a door frame, and is about as strong as a corridor's light knock, or stronger.
+spec fn is_clink(note: Note) -> Bool { note.surface == :door_frame and 0.5 <= note.force <= 2.0 }
+
 // The cube plays the leg's rhythm twice, clinks as it reaches the doorway, and is silent during any
 // rumble.
 spec fn runs(notes: [Note], leg: Leg, ear: Ear) -> Bool {
   entry = entry_of(leg, ear)
   plays(notes, leg.corridor, entry, 64)
-    and (any note in notes { note.tick == entry + 64 and note.surface == :door_frame })
+    and (any note in notes { note.tick == entry + 64 and is_clink(note) })
     and if leg.rumble is some(start) {
       every note in notes { not (start <= note.tick < start + 32) }
     }

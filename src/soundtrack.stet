@@ -47,7 +47,7 @@ const cubes_in_a_rumble = 400
 // flood and thin out to a trickle, so the corridor after it starts clean.
 fn rumble(start: F64, end: F64, edit rng: random.Rng) -> List<Knock> {
   claim result.size >= 200
-  claim every knock in result { knock.surface == :machine }
+  claim every knock in result { is_poured(knock) }
   claim if 0.0 <= start <= end <= 1e5 {
     every knock in result { is_between(knock, start, end) }
   }

@@ -36,9 +36,12 @@ spec fn is_between(knock: Knock, start: F64, end: F64) -> Bool {
   start - 1e-6 <= knock.at <= end + 1e-6
 }
 
+// The knock is a cube falling in the ice machine, and isn't so faint that it makes no sound.
+spec fn is_poured(knock: Knock) -> Bool { knock.surface == :machine and knock.force >= 0.05 }
+
 // The knock comes from the ice machine, in the bar that this leg leaves for a rumble.
 spec fn is_rumble_of(knock: Knock, leg: Leg, melt: Melt) -> Bool {
-  knock.surface == :machine
+  is_poured(knock)
     and leg.rumble is some(start)
     and 0 <= start <= melt.end - 32
     and is_between(knock, melt.seconds(start), melt.seconds(start + 32))
