@@ -48,6 +48,7 @@ They cover every run that finishes, and don't rule out a crash.
 - **The winner.** The winner rings the bucket at least a tenth of a second before the other cube,
   and over three times as hard. The file is mixed from that race's knocks. Unless you ask for no
   spoilers, the last line printed gives that cube's name and ear.
+- **What you asked for.** The knocks are made with your tempo, and with each name in its own ear.
 - **The melt.** The cubes only shrink, and a note's pitch goes up in proportion. The pulse only
   quickens, and never puts a later beat before an earlier one.
 - **The bet.** The race is made from its number and the hotel's size alone, so names and tempo have
@@ -61,9 +62,11 @@ They cover every run that finishes, and don't rule out a crash.
   so their strength, pitch and floor are tested on single knocks. test/listen.py finds the bucket's
   ring and the rumbles by their sound.
 - **The commentary** above its last line, and the words for the margins.
-- **That a valid command line is accepted,** and a wrong one refused.
+- **That a valid command line is accepted,** and a wrong one refused, such as one with names that
+  look blank or alike. So is that `--out` picks the file, and that `--no-spoilers` hides the result.
+- **That the ice machine rumbles at all,** and after which corridors.
 - **How it sounds:** that no two rhythms are alike, that stairs tumble downward, that the leader's
-  flourish is the louder and higher, and that a rumble is hundreds of cubes.
+  flourish is the louder and has the extra note, and that a rumble is hundreds of cubes.
 - **That a race's number gives the same race after a change to the program.** 901 races are pinned,
   by their route and timing. The bytes of the sound aren't, so that it can still be improved.
 - **Fair odds over a whole race.** A race is the mirror image of the one that the other cube starts,

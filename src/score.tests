@@ -89,7 +89,10 @@ fn flourishes(notes: [Note]) -> List<List<Note>> {
   found
 }
 
-test "at each doorway the leader clinks first, louder and higher" (size: HotelSize, seed: u32) {
+test "at each doorway the leader clinks first and louder, and adds the octave" (
+  size: HotelSize,
+  seed: u32,
+) {
   derby = race.from_seed(size, seed)
   left = flourishes(part(derby, :left, "Chip"))
   right = flourishes(part(derby, :right, "Berg"))
