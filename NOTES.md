@@ -5,6 +5,12 @@
   cube has entered. There is one hotel, so both cubes run the same route, one echoing the other.
 - **What pattern is there to learn, if each corridor is run only once?** The hotel opens with its
   floors in a cycle (tile, carpet, boards, stairs), and the first rumble breaks that cycle.
+- **Should a race's number be enough to settle a bet?** Today it needs the same `--corridors` too,
+  and the size isn't printed. "Race 1" is won on the left with 8 corridors, and on the right with
+  15. The size could be printed beside the number.
+- **Should the sound be able to go straight to a player?** Today `--out` is for files. A named pipe
+  is refused, and with `/dev/stdout` the printout lands on the end of the sound, unseen. The sound
+  could go down the pipe, and the printout to standard error.
 
 ## Rules that must always hold
 1. The winner I hear is the winner that's printed, and there is never a dead heat.
@@ -27,6 +33,8 @@
 - Names are trimmed. They can't be blank, hold control characters, or differ only in case.
   Invisible characters, such as a zero-width space, don't make a name or tell two apart, except in
   the flags of England, Scotland and Wales.
+- Joined emoji count as the same name as their parts, so a polar bear can't race a bear followed by
+  a snowflake. Letters that only look alike, such as a Latin and a Cyrillic C, count as different.
 - All gaps between a name's words count as the same gap, and an accent alone isn't a name.
 - The sound is 16-bit stereo at 44,100 Hz, and peaks 1 dB below full scale.
 - A wrong command line exits with 2. If the file can't be saved, it exits with 1 and prints no result.

@@ -19,7 +19,7 @@ data Options {
   out: cli.File?,                   // where to save the sound, in place of derby.wav
   tempo: melt.Tempo = 140,          // beats a minute at the start, from 60 to 200
   corridors: hotel.HotelSize = 15,  // the hotel's size, from 8 to 24
-  seed: Seed?,                      // run the race with this number again, in place of a new one
+  seed: Seed?,                      // run the race with this number again, given the same size
   no_spoilers: Bool,                // don't print the result, so that you can bet too
 }
 
