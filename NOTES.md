@@ -6,8 +6,8 @@
 - **What pattern is there to learn, if each corridor is run only once?** The hotel opens with its
   floors in a cycle (tile, carpet, boards, stairs), and the first rumble breaks that cycle.
 - **Should a race's number be enough to settle a bet?** Today it needs the same `--corridors` too,
-  and the size isn't printed. "Race 1" is won on the left with 8 corridors, and on the right with
-  15. The size could be printed beside the number.
+  and the size isn't printed. "Race 1" is won on the left with 8 corridors, and on the right
+  with 15. The size could be printed beside the number.
 - **Should the sound be able to go straight to a player?** Today `--out` is for files. A named pipe
   is refused, and with `/dev/stdout` the printout lands on the end of the sound, unseen. The sound
   could go down the pipe, and the printout to standard error.

@@ -62,8 +62,8 @@ They cover every run that finishes, and don't rule out a crash.
   so their strength, pitch and floor are tested on single knocks. test/listen.py finds the bucket's
   ring and the rumbles by their sound.
 - **The commentary** above its last line, and the words for the margins.
-- **That a valid command line is accepted,** and a wrong one refused, such as one with names that
-  look blank or alike. So is that `--out` picks the file, and that `--no-spoilers` hides the result.
+- **That a valid command line is accepted,** and a wrong one refused. NOTES.md has the rules for names.
+- **That `--out` picks the file,** and that `--no-spoilers` hides the result.
 - **That the ice machine rumbles at all,** and after which corridors.
 - **How it sounds:** that no two rhythms are alike, that stairs tumble downward, that the leader's
   flourish is the louder and has the extra note, and that a rumble is hundreds of cubes.
