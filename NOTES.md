@@ -1,10 +1,6 @@
 # Notes
 
 ## Open questions
-- **Which corridors are "still ahead" when one cube leads?** We take it to mean those that neither
-  cube has entered. There is one hotel, so both cubes run the same route, one echoing the other.
-- **What pattern is there to learn, if each corridor is run only once?** The hotel opens with its
-  floors in a cycle (tile, carpet, boards, stairs), and the first rumble breaks that cycle.
 - **Should a race's number be enough to settle a bet?** Today it needs the same `--corridors` too,
   and the size isn't printed. "Race 1" is won on the left with 8 corridors, and on the right
   with 15. The size could be printed beside the number.
@@ -23,6 +19,10 @@
 8. A race's number and the hotel's size always give the same race, in later versions too.
 
 ## Other rules
+- The corridors "still ahead" are those that neither cube has entered. There is one hotel, so both
+  cubes run the same route, one echoing the other.
+- The pattern to learn is the opening cycle of floors (tile, carpet, boards, stairs), which the
+  first rumble breaks.
 - The first rumble comes after the sixth corridor, and then one after every third, while at least
   two are ahead. Both cubes wait it out in the doorway.
 - The corridor after a rumble is never the expected one, and has another floor if any is left.
