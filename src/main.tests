@@ -126,3 +126,44 @@ test "names and tempo have no effect on the route or the result" with scenarios 
     expect result_by_ear("Chip", "Berg", "{race} -t 171") == usual
   })
 }
+
+test "two races with one number and different winners have different headings" with scenarios {
+  with_tool(() => {
+    expect run_command("Chip Berg -s 1 -c 8").stdout == """
+      Ice Cube Corridor Derby, race 1, 8 corridors
+      Left ear:  Chip
+      Right ear: Berg
+      Saved as derby.wav
+
+      Kitchen (tile)            Berg by a drip
+      West Wing (carpet)        Chip by a drip
+      Billiard Room (boards)    Berg by a drip
+      Service Stairs (stairs)   Berg by a puddle
+      Lobby (tile)              Berg by a puddle
+      East Wing (carpet)        Berg by a puddle
+        ~ The ice machine rumbles, and the last 2 corridors change order. ~
+      Fire Escape (stairs)      Berg by a puddle
+      Ballroom (boards)         Chip by a drip
+
+      Chip wins by a drip, in the left ear!
+
+      """
+    usual = run_command("Chip Berg -s 1").stdout
+    expect usual.starts_with("Ice Cube Corridor Derby, race 1, 15 corridors\n")
+    expect usual.ends_with("\nBerg wins by a drip, in the right ear!\n")
+  })
+}
+
+test "--no-spoilers gives the hotel's size too" with scenarios {
+  with_tool(() => {
+    expect run_command("Chip Berg -s 7 -c 24 -t 200 --no-spoilers -o bet.wav").stdout == """
+      Ice Cube Corridor Derby, race 7, 24 corridors
+      Left ear:  Chip
+      Right ear: Berg
+      Saved as bet.wav
+
+      For the result, run this again with --seed 7 in place of --no-spoilers.
+
+      """
+  })
+}
