@@ -46,6 +46,13 @@ fn main() -> u8 {
     }
   }
 
+  // The first line gives both of those, so it's all that's needed to run the race again.
+  claim if result == 0 and cli.report never called {
+    any race.from_seed(size, seed) returned _ {
+      io.printed() is some(out) and report.identifies(out, size, seed)
+    }
+  }
+
   // It's played at the tempo that was asked for, with each name's tune in the ear it was given for.
   claim before soundtrack.knocks(_, named, tempo, _) {
     any cli.read<Options>(_, _, _, _, _) returned options {

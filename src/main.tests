@@ -167,3 +167,15 @@ test "--no-spoilers gives the hotel's size too" with scenarios {
       """
   })
 }
+
+test "the first line is all that's needed to run a race again" with scenarios {
+  options = each("", "-c 8", "-c 24") + each("", " --no-spoilers")
+  with_tool(() => {
+    heading = run_command("Chip Berg -t 200 {options}").stdout.lines()[0]
+    numbers = heading.replace(",", "").words().filter_map(word => word.to_int())
+    expect numbers.size == 2
+    again = run_command("Chip Berg -t 200 -s {numbers[0]} -c {numbers[1]} -o again.wav")
+    expect again.stdout.lines()[0] == heading
+    expect read_file_bytes("again.wav") == read_file_bytes("derby.wav")
+  })
+}

@@ -8,6 +8,11 @@ table margin(gap: Gap) -> Str {
   3 => "a puddle"
 }
 
+// The text's first line gives this race's number and its hotel's size.
+pub spec fn identifies(text: [u8], size: Int, seed: Int) -> Bool {
+  text.starts_with("Ice Cube Corridor Derby, race {seed}, {size} corridors\n")
+}
+
 // Says who is in which ear, and gives nothing away.
 pub fn card(cubes: Cubes, seed: Int) -> Text {
   """
