@@ -1,9 +1,6 @@
 # Notes
 
 ## Open questions
-- **Should a race's number be enough to settle a bet?** Today it needs the same `--corridors` too,
-  and the size isn't printed. "Race 1" is won on the left with 8 corridors, and on the right
-  with 15. The size could be printed beside the number.
 - **Should the sound be able to go straight to a player?** Today `--out` is for files. A named pipe
   is refused, and with `/dev/stdout` the printout lands on the end of the sound, unseen. The sound
   could go down the pipe, and the printout to standard error.
@@ -16,7 +13,8 @@
 5. Each cube stays in its own ear, and the one that clinks first at a doorway is in the lead.
 6. The cubes only ever get smaller, higher and quicker.
 7. The bet is fair: neither ear nor name has the edge.
-8. A race's number and the hotel's size always give the same race, in later versions too.
+8. A race's number and the hotel's size always give the same race, in later versions too. The first
+   line gives both, so it's all that I need to run that race again.
 
 ## Other rules
 - The corridors "still ahead" are those that neither cube has entered. There is one hotel, so both

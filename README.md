@@ -11,13 +11,17 @@ who won. To keep the result from yourself until the bets are in:
 
     out/derby Chip Berg --no-spoilers --out bet.wav
 
+The first line says which race it was, so `--seed 7 --corridors 15` runs this one again:
+
+    Ice Cube Corridor Derby, race 7, 15 corridors
+
 | Option | What it does |
 |-|-|
 | `-o`, `--out FILE` | Saves to this file, in place of derby.wav. An existing file is replaced. |
 | `-c`, `--corridors N` | Sets the hotel's size, from 8 to 24. The default is 15. |
 | `-t`, `--tempo N` | Sets the starting beats a minute, from 60 to 200. The default is 140. |
 | `-s`, `--seed N` | Runs the race with this number again, given the same `--corridors`. |
-| `--no-spoilers` | Prints the race's number, and not its result. |
+| `--no-spoilers` | Prints the race's number and size, and not its result. |
 
 ## What to listen for
 - **The introductions.** Each cube clinks a tune made from its name. The first name is the lower
@@ -32,8 +36,8 @@ who won. To keep the result from yourself until the bets are in:
 
 ## What's proved, and what's tested
 A race is planned, written out as each cube's notes, turned into a list of timed knocks, and then
-mixed into samples. The proofs go as far as that list of knocks, and the last line that's printed.
-They cover every run that finishes, and don't rule out a crash.
+mixed into samples. The proofs go as far as that list of knocks, and the printout's first and last
+lines. They cover every run that finishes, and don't rule out a crash.
 
 ### Proved
 - **The route.** A hotel of a given size always has the same corridors, and both cubes run each one
@@ -52,7 +56,7 @@ They cover every run that finishes, and don't rule out a crash.
 - **The melt.** The cubes only shrink, and a note's pitch goes up in proportion. The pulse only
   quickens, and never puts a later beat before an earlier one.
 - **The bet.** The race is made from its number and the hotel's size alone, so names and tempo have
-  no say in it. A doorway treats the two ears exactly alike.
+  no say in it. The first line gives both. A doorway treats the two ears exactly alike.
 
 ### Only tested
 - **Mixing the knocks and saving them,** and so that the file sounds as the knocks say.

@@ -102,7 +102,7 @@ fn main() -> u8 {
   path: Path = if options.out is some(file) { file.path() } else { "derby.wav" }
   io.save(path, sound) catch e { return io.report(1, "derby: {e}") }
 
-  Console.print(report.card(racers, seed))
+  Console.print(report.card(racers, options.corridors, seed))
   Console.print("Saved as {options.out?.text() else "derby.wav"}")
   if options.no_spoilers {
     Console.print("\nFor the result, run this again with --seed {seed} in place of --no-spoilers.")

@@ -44,7 +44,7 @@ test "the last line names the winner and its ear" with scenarios {
 test "a race's number gives the same file again" with scenarios {
   with_tool(() => {
     card = run_command("Chip Berg -c 8 -t 200").stdout.lines()[0]
-    seed = card.words().last() else panic("the card has no number")
+    seed = card.replace(",", "").words().get(5) else panic("the card has no number")
     expect run_command("Chip Berg -c 8 -t 200 -s {seed} -o again.wav").exit_code == 0
     first = read_file_bytes("derby.wav") else panic("nothing was saved")
     expect first.starts_with("RIFF")
@@ -63,7 +63,7 @@ test "no result is printed if the sound can't be saved" with scenarios {
 test "--no-spoilers saves the same race, and prints nothing about how it went" with scenarios {
   with_tool(() => {
     expect run_command("Chip Berg -c 8 -t 200 -s 3 --no-spoilers -o bet.wav").stdout == """
-      Ice Cube Corridor Derby, race 3
+      Ice Cube Corridor Derby, race 3, 8 corridors
       Left ear:  Chip
       Right ear: Berg
       Saved as bet.wav
@@ -80,7 +80,7 @@ test "--no-spoilers saves the same race, and prints nothing about how it went" w
 test "race 1 is the race that it always has been" with scenarios {
   with_tool(() => {
     expect run_command("Chip Berg -s 1").stdout == """
-      Ice Cube Corridor Derby, race 1
+      Ice Cube Corridor Derby, race 1, 15 corridors
       Left ear:  Chip
       Right ear: Berg
       Saved as derby.wav

@@ -13,10 +13,12 @@ pub spec fn identifies(text: [u8], size: Int, seed: Int) -> Bool {
   text.starts_with("Ice Cube Corridor Derby, race {seed}, {size} corridors\n")
 }
 
-// Says who is in which ear, and gives nothing away.
-pub fn card(cubes: Cubes, seed: Int) -> Text {
+// Says which race it is and who is in which ear, and gives nothing away.
+pub fn card(cubes: Cubes, size: Int, seed: Int) -> Text {
+  claim identifies(result, size, seed)
+
   """
-    Ice Cube Corridor Derby, race {seed}
+    Ice Cube Corridor Derby, race {seed}, {size} corridors
     Left ear:  {cubes.name(:left)}
     Right ear: {cubes.name(:right)}
     """
