@@ -99,16 +99,10 @@ fn main() -> u8 {
   derby = race.from_seed(options.corridors, seed)
   var grain = random.stream(seed, 1)
   sound = wav.encode(knock.render(soundtrack.knocks(derby, racers, options.tempo, edit grain)))
+  name = options.out?.text() else "derby.wav"
   path: Path = if options.out is some(file) { file.path() } else { "derby.wav" }
   io.save(path, sound) catch e { return io.report(1, "derby: {e}") }
 
-  Console.print(report.card(racers, options.corridors, seed))
-  Console.print("Saved as {options.out?.text() else "derby.wav"}")
-  if options.no_spoilers {
-    Console.print("\nFor the result, run this again with --seed {seed} in place of --no-spoilers.")
-  } else {
-    Console.print("\n{report.commentary(derby, racers)}")
-  }
-
+  Console.print(report.printout(derby, racers, options.corridors, seed, name, options.no_spoilers))
   0
 }

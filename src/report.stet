@@ -14,7 +14,7 @@ pub spec fn identifies(text: [u8], size: Int, seed: Int) -> Bool {
 }
 
 // Says which race it is and who is in which ear, and gives nothing away.
-pub fn card(cubes: Cubes, size: Int, seed: Int) -> Text {
+fn card(cubes: Cubes, size: Int, seed: Int) -> Text {
   claim identifies(result, size, seed)
 
   """
@@ -49,4 +49,25 @@ pub fn commentary(race: Race, cubes: Cubes) -> Text {
   winner = race.winner()
   lines.push("\n{cubes.name(winner)} wins by {margin(race.finish.gap)}, in the {winner.name} ear!")
   lines.join("\n")
+}
+
+// All that's printed about a race, once its sound has been saved under the name `out`.
+pub fn printout(
+  race: Race,
+  cubes: Cubes,
+  size: Int,
+  seed: Int,
+  out: Str,
+  no_spoilers: Bool,
+) -> Text {
+  claim identifies(result, size, seed)
+  claim no_spoilers or announces(result, cubes, race.winner(), race.finish.gap)
+
+  ending = if no_spoilers {
+    "For the result, run this again with --seed {seed} in place of --no-spoilers."
+  } else {
+    commentary(race, cubes)
+  }
+
+  "{card(cubes, size, seed)}\nSaved as {out}\n\n{ending}"
 }
