@@ -1,0 +1,116 @@
+#!/usr/bin/env python3
+"""Sends the built program's sound down pipes, and checks that the printout is kept apart from it."""
+import contextlib
+import os
+import pathlib
+import resource
+import select
+import signal
+import subprocess
+from subprocess import DEVNULL, PIPE
+
+RACE = [os.environ["PROGRAM"], "Chip", "Berg", "-s", "1", "-c", "8", "-t", "200"]
+STDOUT_NAMES = ["/dev/stdout", "/dev/fd/1"]
+
+
+def run(out, *options, stdout=PIPE, stderr=PIPE, **settings):
+    command = [*RACE, "--out", out, *options]
+    return subprocess.run(command, stdout=stdout, stderr=stderr, timeout=60, **settings)
+
+
+def saved_by_name(shown_as, *options):
+    """Returns the race's WAV file, and its printout as it should be for the name `shown_as`."""
+    printout = run("plain.wav", *options, check=True).stdout
+    assert b"\nSaved as plain.wav\n" in printout
+    sound = pathlib.Path("plain.wav").read_bytes()
+    return sound, printout.replace(b"plain.wav", shown_as.encode())
+
+
+def check_standard_output(out, *options):
+    sound, printout = saved_by_name(out, *options)
+    done = run(out, *options, check=True)
+    assert done.stdout == sound, f"{out} got {len(done.stdout) - len(sound)} bytes too many"
+    assert done.stderr == printout, (out, done.stderr)
+
+
+@contextlib.contextmanager
+def playing(out):
+    """Starts a race, and gives it along with the end of the pipe that a player would read."""
+    with subprocess.Popen([*RACE, "--out", out], stdout=PIPE, stderr=PIPE) as derby:
+        try:
+            if out in STDOUT_NAMES:
+                yield derby, derby.stdout
+            else:
+                with open(os.open(out, os.O_RDONLY | os.O_NONBLOCK), "rb") as player:
+                    ready, _, _ = select.select([player, derby.stderr], [], [], 60)
+                    assert player in ready, f"nothing came down {out}"
+                    os.set_blocking(player.fileno(), True)
+                    yield derby, player
+        finally:
+            derby.kill()
+
+
+def check_named_pipe():
+    sound, printout = saved_by_name("player")
+    with playing("player") as (derby, player):
+        assert player.read() == sound
+        assert derby.communicate(timeout=60) == (printout, b"")
+        assert derby.returncode == 0
+    assert pathlib.Path("player").is_fifo()
+
+
+def check_player_that_quits(out, bytes_heard):
+    with playing(out) as (derby, player):
+        assert len(player.read(bytes_heard)) == bytes_heard
+        other_streams = [stream for stream in (derby.stdout, derby.stderr) if stream is not player]
+        assert select.select(other_streams, [], [], 0.2)[0] == [], "it printed too soon"
+        player.close()
+        assert derby.wait(timeout=60) == 1
+        printed = b"".join(stream.read() for stream in other_streams)
+        assert is_one_complaint(printed), printed
+
+
+def is_one_complaint(printed):
+    return printed.startswith(b"derby: ") and printed.count(b"\n") == 1
+
+
+def check_full_disk():
+    def limit_files():
+        signal.signal(signal.SIGXFSZ, signal.SIG_IGN)
+        resource.setrlimit(resource.RLIMIT_FSIZE, (1_000_000, 1_000_000))
+
+    with open("cut.wav", "wb") as file:
+        done = run("/dev/stdout", stdout=file, preexec_fn=limit_files)
+    assert done.returncode == 1 and is_one_complaint(done.stderr), done
+
+    pathlib.Path("kept.wav").write_bytes(b"an older race")
+    done = run("kept.wav", preexec_fn=limit_files)
+    assert (done.returncode, done.stdout) == (1, b"") and is_one_complaint(done.stderr), done
+    assert pathlib.Path("kept.wav").read_bytes() == b"an older race"
+
+
+def check_lost_printout():
+    with open("/dev/full", "wb") as full:
+        assert run("/dev/stdout", stderr=full).returncode == 1
+
+
+def check_discarded():
+    _, printout = saved_by_name("/dev/null")
+    assert run("/dev/null", check=True).stdout == printout
+    assert run("/dev/null", stdout=DEVNULL, check=True).stderr == b""
+    run("/dev/stdout", stdout=DEVNULL, stderr=DEVNULL, check=True)
+
+
+if __name__ == "__main__":
+    os.mkfifo("player")
+    for out in STDOUT_NAMES:
+        check_standard_output(out)
+        check_standard_output(out, "--no-spoilers")
+    check_standard_output("/dev/stdout", "-c", "24", "-t", "60")  # the longest race
+    check_named_pipe()
+    for out in [*STDOUT_NAMES, "player"]:
+        for bytes_heard in [1, 3_000_000]:
+            check_player_that_quits(out, bytes_heard)
+    check_full_disk()
+    check_lost_printout()
+    check_discarded()
