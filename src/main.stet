@@ -32,6 +32,17 @@ Options is cli.Cli {
   seed as "-s --seed"
 }
 
+// These bytes are the WAV file of the race that was run, in which its winner is heard to win.
+spec fn is_the_sound(bytes: [u8]) -> Bool {
+  any race.from_seed(_, _) returned derby {
+    any soundtrack.knocks(played, _, _, _) returned knocks {
+      played == derby
+        and soundtrack.is_won_in(knocks, derby.winner())
+        and bytes == wav.encode(knock.render(knocks))
+    }
+  }
+}
+
 fn main() -> u8 {
   // The race depends on nothing but the hotel's size and its number, so not on names or tempo.
   claim race.from_seed.calls.size <= 1
@@ -62,12 +73,14 @@ fn main() -> u8 {
 
   // What's saved is the sound of that race, and nothing else touches a file.
   claim never uses files except [io.save]
-  claim before io.save(_, saved) {
-    any race.from_seed(_, _) returned derby {
-      any soundtrack.knocks(played, _, _, _) returned knocks {
-        played == derby
-          and soundtrack.is_won_in(knocks, derby.winner())
-          and saved == wav.encode(knock.render(knocks))
+  claim before io.save(_, saved) { is_the_sound(saved) }
+
+  // When it's asked for on standard output, that gets the sound and nothing else.
+  claim if result == 0 and cli.report never called {
+    any cli.read<Options>(_, _, _, _, _) returned options {
+      if options.out is some(file)
+          and (file.text() == "/dev/stdout" or file.text() == "/dev/fd/1") {
+        io.printed() is some(out) and is_the_sound(out)
       }
     }
   }
