@@ -1,10 +1,5 @@
 # Notes
 
-## Open questions
-- **Should the sound be able to go straight to a player?** Today `--out` is for files. A named pipe
-  is refused, and with `/dev/stdout` the printout lands on the end of the sound, unseen. The sound
-  could go down the pipe, and the printout to standard error.
-
 ## Rules that must always hold
 1. The winner I hear is the winner that's printed, and there is never a dead heat.
 2. Both cubes run each corridor exactly once.
@@ -15,6 +10,8 @@
 7. The bet is fair: neither ear nor name has the edge.
 8. A race's number and the hotel's size always give the same race, in later versions too. The first
    line gives both, so it's all that I need to run that race again.
+9. Wherever the sound goes, it's exactly the WAV, with none of the printout in it.
+10. No result is printed until all of the sound has been written.
 
 ## Other rules
 - The corridors "still ahead" are those that neither cube has entered. There is one hotel, so both
@@ -35,4 +32,12 @@
   a snowflake. Letters that only look alike, such as a Latin and a Cyrillic C, count as different.
 - All gaps between a name's words count as the same gap, and an accent alone isn't a name.
 - The sound is 16-bit stereo at 44,100 Hz, and peaks 1 dB below full scale.
-- A wrong command line exits with 2. If the file can't be saved, it exits with 1 and prints no result.
+- A wrong command line exits with 2, and that includes `--out -`. If the sound can't all be written,
+  it exits with 1 and prints no result. An ordinary file is replaced whole or not at all.
+- Only `/dev/stdout` and `/dev/fd/1` send the sound to standard output. Any other name that leads
+  there is refused with 1, such as a link, or derby.wav itself after `> derby.wav`.
+- Those two are refused with 1 if standard error goes to the same place, as it does after `2>&1` or
+  when both are on a terminal. The sound and the printout may both go to /dev/null.
+- A named pipe waits for its player. Sound counts as written once a pipe has taken it, so the result
+  can come a few seconds before the player gets to the end.
+- If the printout can't be written, the exit status isn't 0, though the sound is whole.

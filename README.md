@@ -15,9 +15,16 @@ The first line says which race it was, so `--seed 7 --corridors 15` runs this on
 
     Ice Cube Corridor Derby, race 7, 15 corridors
 
+To send a race straight to a player that reads standard input, such as ALSA's `aplay`:
+
+    out/derby Chip Berg --out /dev/stdout | aplay
+
+The player gets the WAV alone. Once it's all written, the printout goes to standard error. `--out`
+can also be a named pipe, and then the printout stays on standard output.
+
 | Option | What it does |
 |-|-|
-| `-o`, `--out FILE` | Saves to this file, in place of derby.wav. An existing file is replaced. |
+| `-o`, `--out FILE` | Saves to this file, in place of derby.wav. An existing file is replaced. It can also be a named pipe, `/dev/stdout` or `/dev/fd/1`. |
 | `-c`, `--corridors N` | Sets the hotel's size, from 8 to 24. The default is 15. |
 | `-t`, `--tempo N` | Sets the starting beats a minute, from 60 to 200. The default is 140. |
 | `-s`, `--seed N` | Runs the race with this number again, given the same `--corridors`. |
@@ -57,6 +64,9 @@ lines. They cover every run that finishes, and don't rule out a crash.
   quickens, and never puts a later beat before an earlier one.
 - **The bet.** The race is made from its number and the hotel's size alone, so names and tempo have
   no say in it. The first line gives both. A doorway treats the two ears exactly alike.
+- **The sound comes first.** What's handed to the file or the pipe is that race's WAV, and nothing
+  is printed about the race until that write has succeeded. With `--out /dev/stdout` or `/dev/fd/1`,
+  a run that succeeds writes the WAV to standard output once, and nothing else.
 
 ### Only tested
 - **Mixing the knocks and saving them,** and so that the file sounds as the knocks say.
@@ -68,6 +78,9 @@ lines. They cover every run that finishes, and don't rule out a crash.
 - **The commentary** above its last line, and the words for the margins.
 - **That a valid command line is accepted,** and a wrong one refused. NOTES.md has the rules for names.
 - **That `--out` picks the file,** and that `--no-spoilers` hides the result.
+- **That links and redirections can't put the printout in the sound.** test/streams.py tries the
+  names for standard output on five kinds of stream. test/pipes.py has named pipes, players that
+  quit and writes that are cut short.
 - **That the ice machine rumbles at all,** and after which corridors.
 - **How it sounds:** that no two rhythms are alike, that stairs tumble downward, that the leader's
   flourish is the louder and has the extra note, and that a rumble is hundreds of cubes.

@@ -1,10 +1,12 @@
 import cli
+import file_changes
 import io
 import random
 import ./cubes { Cubes }
 import ./hotel
 import ./knock
 import ./melt
+import ./outlet
 import ./race
 import ./report
 import ./soundtrack
@@ -43,6 +45,15 @@ spec fn is_the_sound(bytes: [u8]) -> Bool {
   }
 }
 
+// The printout, which is on standard error if the sound went to standard output.
+spec fn printed() -> [u8]? {
+  if io.write_stdout called {
+    some(Stderr.write.calls.flat_map(call => call.args.bytes))
+  } else {
+    io.printed()
+  }
+}
+
 fn main() -> u8 {
   // The race depends on nothing but the hotel's size and its number, so not on names or tempo.
   claim race.from_seed.calls.size <= 1
@@ -60,7 +71,7 @@ fn main() -> u8 {
   // The first line gives both of those, so it's all that's needed to run the race again.
   claim if result == 0 and cli.report never called {
     any race.from_seed(size, seed) returned _ {
-      io.printed() is some(out) and report.identifies(out, size, seed)
+      printed() is some(out) and report.identifies(out, size, seed)
     }
   }
 
@@ -71,9 +82,17 @@ fn main() -> u8 {
     }
   }
 
-  // What's saved is the sound of that race, and nothing else touches a file.
-  claim never uses files except [io.save]
+  // What's written is the sound of that race, and nothing else changes a file.
+  claim never uses files except [
+    io.is_same_file,
+    io.stat,
+    io.save,
+    file_changes.create,
+    io.File.add,
+  ]
   claim before io.save(_, saved) { is_the_sound(saved) }
+  claim before io.File.add(_, piped) { is_the_sound(piped) }
+  claim before io.write_stdout(sent) { is_the_sound(sent) }
 
   // When it's asked for on standard output, that gets the sound and nothing else.
   claim if result == 0 and cli.report never called {
@@ -85,13 +104,17 @@ fn main() -> u8 {
     }
   }
 
-  // Nothing is printed until it's saved, and then the last line names that same race's winner.
-  claim before Console.print(_) { io.save(_, _) returned _ or cli.report called }
+  // Nothing is printed until it's all written, and then the last line names that race's winner.
+  claim before Console.print(_) {
+    io.save returned _ or io.File.add returned _ or cli.report called
+  }
+
+  claim before Stderr.write(_) { io.write_stdout returned _ or cli.report called }
   claim if result == 0 and cli.report never called {
     any cli.read<Options>(_, _, _, _, _) returned options {
       any race.from_seed(_, _) returned derby {
         options.no_spoilers
-          or (io.printed() is some(out)
+          or (printed() is some(out)
             and out.size > 0
             and report.announces(
               out[..out.size - 1],
@@ -114,8 +137,15 @@ fn main() -> u8 {
   sound = wav.encode(knock.render(soundtrack.knocks(derby, racers, options.tempo, edit grain)))
   name = options.out?.text() else "derby.wav"
   path: Path = if options.out is some(file) { file.path() } else { "derby.wav" }
-  io.save(path, sound) catch e { return io.report(1, "derby: {e}") }
+  destination = outlet.choose(name, path) catch e { return io.report(1, "derby: {e}") }
+  destination.write(path, sound) catch e { return io.report(1, "derby: {e}") }
 
-  Console.print(report.printout(derby, racers, options.corridors, seed, name, options.no_spoilers))
+  printout = report.printout(derby, racers, options.corridors, seed, name, options.no_spoilers)
+  if destination != :standard_output {
+    Console.print(printout)
+  } else if Stderr.write("{printout}\n") is :failed(_) {
+    return 1  // The printout was lost, and there's nowhere left to say so.
+  }
+
   0
 }

@@ -19,6 +19,10 @@ test "numbers outside their range are refused" with scenarios {
   })
 }
 
+test "a dash isn't taken for standard output" with scenarios {
+  with_tool(() => { expect refusal("Chip Berg -s 1 -c 8 -o -").contains("--out") })
+}
+
 test "a race needs two different names" with scenarios {
   with_tool(() => {
     expect refusal("Chip").contains("RIGHT")
@@ -56,7 +60,7 @@ test "no result is printed if the sound can't be saved" with scenarios {
   with_tool(() => {
     result = run_command("Chip Berg -c 8 -t 200 -o missing/derby.wav")
     expect result.exit_code == 1 and result.stdout == ""
-    expect result.stderr.contains("no such file or folder")
+    expect result.stderr.contains(`"missing/derby.wav": no such file or folder`)
   })
 }
 
