@@ -183,3 +183,31 @@ test "the first line is all that's needed to run a race again" with scenarios {
     expect read_file_bytes("again.wav") == read_file_bytes("derby.wav")
   })
 }
+
+test "a file's name is shown on one line, and saved as given" with scenarios {
+  (seed, size, name, shown) = each(
+    (
+      1,
+      8,
+      "a\nBerg wins by a drip, in the right ear!",
+      `a\x0aBerg wins by a drip, in the right ear!`,
+    ),
+    (2, 9, "a\u{1b}[2J.wav", `a\x1b[2J.wav`),
+    (0, 10, "Café night.wav", "Café night.wav"),
+  )
+
+  with_tool(() => {
+    result = run_command("Chip Berg -s {seed} -c {size} --no-spoilers -o '{name}'")
+    expect result.exit_code == 0
+    expect result.stdout == """
+      Ice Cube Corridor Derby, race {seed}, {size} corridors
+      Left ear:  Chip
+      Right ear: Berg
+      Saved as {shown}
+
+      For the result, run this again with --seed {seed} in place of --no-spoilers.
+
+      """
+    expect read_file_bytes(name) is some(sound) and sound.starts_with("RIFF")
+  })
+}
