@@ -1,3 +1,4 @@
+import io
 import ./race { from_seed }
 
 // This race has every margin, and the leader at the last doorway loses it.
@@ -20,4 +21,35 @@ test "the commentary gives each doorway's leader, each rumble and then the winne
 test "the last line gives the margin at the bucket" {
   expect commentary(from_seed(8, 2), Cubes("Chip", "Berg"))
     .ends_with("\n\nBerg wins by a splash, in the right ear!")
+}
+
+fn printout_for(out: Str) -> Text {
+  printout(from_seed(8, 1), Cubes("Chip", "Berg"), 8, 1, out, no_spoilers: false)
+}
+
+// How a message about a missing file shows this character of its name.
+fn as_in_errors(char: Char) -> Text {
+  message = "{io.Error { path: "<{char}>", reason: :missing }}"
+  message.cut('<').1?.cut('>').0 else panic("the message doesn't name the file")
+}
+
+// A name changes nothing but its own place, where only what's unsafe to print is escaped.
+fn check_shown(name: Str) {
+  shown =
+    name.chars.map(char => if char.is_unsafe_to_print() { as_in_errors(char) } else { "{char}" })
+  actual = printout_for(name)
+  expect actual == printout_for("derby.wav").replace("derby.wav", shown.join(""))
+  expect actual.lines().size == printout_for("derby.wav").lines().size
+  expect actual.chars.all(char => char == '\n' or not char.is_unsafe_to_print())
+}
+
+test "no character in a file's name can add a line or reach the terminal" {
+  chars = List.filled_by(0x110000, code => Char.of(u32(code))).filter_map(char => char)
+  for block in chars.chunks(4096) { check_shown(block.map(char => "{char}").join("")) }
+}
+
+test "nor can any run of them" (name: Text) { check_shown(name) }
+
+test "colors are escaped, but quotes, braces and backslashes aren't" {
+  check_shown(each("\u{1b}[31mred\u{1b}[0m", "a\tb\r\n", `{"a": "b\c"}`))
 }
