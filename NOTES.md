@@ -31,6 +31,9 @@
 - Joined emoji count as the same name as their parts, so a polar bear can't race a bear followed by
   a snowflake. Letters that only look alike, such as a Latin and a Cyrillic C, count as different.
 - All gaps between a name's words count as the same gap, and an accent alone isn't a name.
+- `Saved as` is one line, with no quotes. A control character in the file's name is shown as in an
+  error message, such as `\x0a`, and so are line separators, direction marks and bytes that aren't
+  UTF-8. The file is saved under the name as given.
 - The sound is 16-bit stereo at 44,100 Hz, and peaks 1 dB below full scale.
 - A wrong command line exits with 2, and that includes `--out -`. If the sound can't all be written,
   it exits with 1 and prints no result. An ordinary file is replaced whole or not at all.

@@ -78,6 +78,8 @@ lines. They cover every run that finishes, and don't rule out a crash.
 - **The commentary** above its last line, and the words for the margins.
 - **That a valid command line is accepted,** and a wrong one refused. NOTES.md has the rules for names.
 - **That `--out` picks the file,** and that `--no-spoilers` hides the result.
+- **That a file's name can't add a line to the printout** or send the terminal a control character.
+  Every character is tried.
 - **That links and redirections can't put the printout in the sound.** test/streams.py tries the
   names for standard output on five kinds of stream. test/pipes.py has named pipes, players that
   quit and writes that are cut short.

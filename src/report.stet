@@ -1,4 +1,5 @@
 // What's printed about a race.
+import system
 import ./cubes { Cubes }
 import ./race { Ear, Gap, Race }
 
@@ -51,6 +52,10 @@ pub fn commentary(race: Race, cubes: Cubes) -> Text {
   lines.join("\n")
 }
 
+// Control characters are escaped as they are in an error message. That includes a tab, which
+// `unquoted_line` leaves alone.
+fn saved_as(out: Str) -> Text { system.unquoted_line("Saved as {out}").replace("\t", `\x09`) }
+
 // All that's printed about a race, once its sound has been saved under the name `out`.
 pub fn printout(
   race: Race,
@@ -69,5 +74,5 @@ pub fn printout(
     commentary(race, cubes)
   }
 
-  "{card(cubes, size, seed)}\nSaved as {out}\n\n{ending}"
+  "{card(cubes, size, seed)}\n{saved_as(out)}\n\n{ending}"
 }
