@@ -64,9 +64,9 @@ lines. They cover every run that finishes, and don't rule out a crash.
   quickens, and never puts a later beat before an earlier one.
 - **The bet.** The race is made from its number and the hotel's size alone, so names and tempo have
   no say in it. The first line gives both. A doorway treats the two ears exactly alike.
-- **The sound comes first.** What's handed to the file or the pipe is that race's WAV, and nothing
-  is printed about the race until that write has succeeded. With `--out /dev/stdout` or `/dev/fd/1`,
-  a run that succeeds writes the WAV to standard output once, and nothing else.
+- **The sound comes first.** What's handed to the file or the pipe is that race's WAV, and the
+  printout comes only after that write has succeeded. With `--out /dev/stdout` or `/dev/fd/1`, a run
+  that succeeds writes the WAV to standard output once, and nothing else.
 
 ### Only tested
 - **Mixing the knocks and saving them,** and so that the file sounds as the knocks say.

@@ -94,12 +94,17 @@ fn main() -> u8 {
   claim before io.File.add(_, piped) { is_the_sound(piped) }
   claim before io.write_stdout(sent) { is_the_sound(sent) }
 
-  // When it's asked for on standard output, that gets the sound and nothing else.
+  // Only a pipe is written bit by bit, so a file is still replaced whole or not at all.
+  claim before file_changes.create(opened, _) {
+    any io.stat(seen) returned some(stat) { seen == opened and stat.kind == :pipe }
+  }
+
+  // When it's asked for on standard output, that gets one write of the sound and nothing else.
   claim if result == 0 and cli.report never called {
     any cli.read<Options>(_, _, _, _, _) returned options {
       if options.out is some(file)
           and (file.text() == "/dev/stdout" or file.text() == "/dev/fd/1") {
-        io.printed() is some(out) and is_the_sound(out)
+        any io.write_stdout(sent) returned _ { io.printed() == sent }
       }
     }
   }
@@ -147,5 +152,8 @@ fn main() -> u8 {
     return 1  // The printout was lost, and there's nowhere left to say so.
   }
 
+  // Either stream got the same text. Saying so keeps the proofs of its first and last lines short.
+  prove printed() is some(out) and out == printout.bytes + ['\n']
+  prove report.identifies(printout.bytes + ['\n'], options.corridors, seed)
   0
 }
