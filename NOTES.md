@@ -7,11 +7,14 @@
 4. Each corridor has a rhythm of its own, and keeps it wherever it lands.
 5. Each cube stays in its own ear, and the one that clinks first at a doorway is in the lead.
 6. The cubes only ever get smaller, higher and quicker.
-7. The bet is fair: neither ear nor name has the edge.
-8. A race's number and the hotel's size always give the same race, in later versions too. The first
-   line gives both, so it's all that I need to run that race again.
+7. Only the floors give an edge, and only on form. Ears, names and tempo give none, so swapping the
+   cubes' floors swaps their opening chances.
+8. A race's number, the hotel's size and any form always give the same race, in later versions too.
+   The first line gives them all, so it's all that I need to run that race again.
 9. Wherever the sound goes, it's exactly the WAV, with none of the printout in it.
 10. No result is printed until all of the sound has been written.
+11. The chances are true, and give away nothing that I haven't heard yet. Two races of one size and
+    form that go alike up to a doorway show the same chances up to there.
 
 ## Other rules
 - The corridors "still ahead" are those that neither cube has entered. There is one hotel, so both
@@ -22,8 +25,18 @@
   two are ahead. Both cubes wait it out in the doorway.
 - The corridor after a rumble is never the expected one, and has another floor if any is left.
 - A hotel of a given size always has the same corridors. The race's number picks their order.
-- A lead is one, two or three eighth notes, printed as a drip, a splash or a puddle. At each doorway
-  it's lost one time in three, four or five.
+- A lead is one, two or three eighth notes, printed as a drip, a splash or a puddle. Without form,
+  it's lost at each doorway one time in three, four or five.
+- On form, the route and the rumbles are those of the same number and size without form.
+- On form, one cube gains a step going into each corridor: the one whose floor it is, or else the
+  winner of a fair toss. After the last doorway, a drip is lost one time in three, a splash one in
+  six and a puddle never. An upset wins by a drip.
+- On a cube's own floor, its rival plays the rhythm half as hard. Flourishes, skids, the count-in
+  and the drum roll keep their strength.
+- A chance is exact, for a listener who knows the rules, the size, the form and the race so far. It's
+  rounded to a whole percent, halves up, and is 100% only if it's certain. Any chance that rounds to
+  50% is `evens`.
+- `--form` takes no capitals or spaces. If it's given twice, the last counts, as with any option.
 - Names and tempo have no effect on the route or the result.
 - Names are trimmed. They can't be blank, hold control characters, or differ only in case.
   Invisible characters, such as a zero-width space, don't make a name or tell two apart, except in
