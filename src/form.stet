@@ -1,0 +1,41 @@
+// The cubes' form: the floors that each is best on.
+import ./hotel { Floor }
+import ./race { Ear }
+
+// `owners` has a place for each floor, so the cubes can't share one.
+pub type Form { owners: [Ear?; 4] } where is_fair_share(owners)
+
+// Each cube takes one floor or two.
+fn is_fair_share(owners: [Ear?; 4]) -> Bool {
+  Ear.all.all(ear => 1 <= owners.count(owner => owner == ear) <= 2)
+}
+
+// Returns the cube that's best on this floor, or none if it's nobody's.
+pub fn Form.owner(self, floor: Floor) -> Ear? { @owners[Int(floor)] }
+
+// Names a cube's floors in the order of the hotel's cycle, however they were typed.
+pub fn Form.floor_names(self, ear: Ear, separator: Str) -> Text {
+  Floor.all.filter(floor => @owner(floor) == ear).map(floor => floor.name).join(separator)
+}
+
+pub Form is Shown {
+  fn text(self) -> Text { "{@floor_names(:left, "+")},{@floor_names(:right, "+")}" }
+}
+
+pub Form is FromText {
+  misfit = "needs one or two of tile, carpet, boards and stairs for each cube, and none twice, as in tile+stairs,boards"
+
+  fn read(text: Str) -> Form? {
+    (left, some(right)) = text.cut(',') else return none
+    var owners: [Ear?; 4] = [none; 4]
+    for (ear, names) in [(Ear.left, left), (Ear.right, right)] {
+      for name in names.split('+') {
+        edit owner = owners[Int(try Floor.from_name(name))]
+        if owner is not none { return none }
+        owner = ear
+      }
+    }
+
+    if is_fair_share(owners) { Form { owners } } else { none }
+  }
+}
