@@ -1,6 +1,7 @@
-// The cubes' form: the floors that each is best on.
+// The cubes' form: the floors that each is best on, and how leads change in a race on form. The
+// race and its chances both go by these rules.
 import ./hotel { Floor }
-import ./race { Ear }
+import ./race { Ear, Gap, Lead }
 
 // `owners` has a place for each floor, so the cubes can't share one.
 pub type Form { owners: [Ear?; 4] } where is_fair_share(owners)
@@ -38,4 +39,18 @@ pub Form is FromText {
 
     if is_fair_share(owners) { Form { owners } } else { none }
   }
+}
+
+// Returns the lead once this cube has gained a step. There's no lead before the first corridor.
+pub fn after_gain(before: Lead?, gainer: Ear) -> Lead {
+  lead = before else return Lead { leader: gainer, gap: 1 }
+  if gainer == lead.leader { return Lead { ..lead, gap: min(lead.gap + 1, 3) } }
+  if lead.gap == 1 { Lead { leader: gainer, gap: 1 } } else { Lead { ..lead, gap: lead.gap - 1 } }
+}
+
+// How many times in six a lead is lost after the last doorway.
+pub table upsets_in_six(gap: Gap) -> Int {
+  1 => 2
+  2 => 1
+  3 => 0
 }

@@ -36,7 +36,7 @@ Options is cli.Cli {
 
 // These bytes are the WAV file of the race that was run, in which its winner is heard to win.
 spec fn is_the_sound(bytes: [u8]) -> Bool {
-  any race.from_seed(_, _) returned derby {
+  any race.from_seed(_, _, _) returned derby {
     any soundtrack.knocks(played, _, _, _) returned knocks {
       played == derby
         and soundtrack.is_won_in(knocks, derby.winner())
@@ -57,7 +57,7 @@ spec fn printed() -> [u8]? {
 fn main() -> u8 {
   // The race depends on nothing but the hotel's size and its number, so not on names or tempo.
   claim race.from_seed.calls.size <= 1
-  claim before race.from_seed(size, seed) {
+  claim before race.from_seed(size, seed, _) {
     any cli.read<Options>(_, _, _, _, _) returned options {
       size == options.corridors
         and if options.seed is some(chosen) {
@@ -70,7 +70,7 @@ fn main() -> u8 {
 
   // The first line gives both of those, so it's all that's needed to run the race again.
   claim if result == 0 and cli.report never called {
-    any race.from_seed(size, seed) returned _ {
+    any race.from_seed(size, seed, _) returned _ {
       printed() is some(out) and report.identifies(out, size, seed)
     }
   }
@@ -117,7 +117,7 @@ fn main() -> u8 {
   claim before Stderr.write(_) { io.write_stdout returned _ or cli.report called }
   claim if result == 0 and cli.report never called {
     any cli.read<Options>(_, _, _, _, _) returned options {
-      any race.from_seed(_, _) returned derby {
+      any race.from_seed(_, _, _) returned derby {
         options.no_spoilers
           or (printed() is some(out)
             and out.size > 0

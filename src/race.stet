@@ -4,6 +4,7 @@
 // Time is counted in ticks, which are thirty-second notes. The cubes share that pulse, and a lead
 // is a whole number of eighth notes, so their two parts always lock together.
 import random
+import ./form { Form, after_gain, upsets_in_six }
 import ./hotel { Corridor }
 
 pub const eighth = 4
@@ -21,6 +22,8 @@ pub table Ear | other: Ear {
 // A lead, in eighth notes.
 pub type Gap = Int where 1 <= it <= 3
 
+pub data Lead { leader: Ear, gap: Gap }
+
 // How the two cubes pass one point of the course. The leader gets there at the tick `at`.
 pub data Standing { leader: Ear, at: Int, gap: Gap }
 
@@ -31,6 +34,8 @@ pub fn Standing.tick(self, ear: Ear) -> Int {
 
   if ear == @leader { @at } else { @at + @gap * eighth }
 }
+
+pub fn Standing.lead(self) -> Lead { Lead { leader: @leader, gap: @gap } }
 
 fn Standing.after(self, ticks: Int) -> Standing { Standing { ..self, at: @at + ticks } }
 
@@ -57,6 +62,7 @@ pub type Race {
   pub readonly layout: List<Corridor>,
   pub readonly legs: List<Leg>,
   pub readonly finish: Standing,
+  pub readonly form: Form?,
 }
   // Both cubes run each of the hotel's corridors once, and no other.
   claim every corridor in @layout { @layout.count_of(corridor) == 1 }
@@ -152,6 +158,15 @@ spec fn is_over_by(leg: Leg, next: Standing) -> Bool {
   }
 }
 
+// For cubes that enter a corridor like this, returns when any rumble after it starts, and how
+// they stand when they're ready to go on.
+fn pass_through(entry: Standing, rumbles: Bool) -> (Int?, Standing) {
+  ready = entry.after(corridor_ticks + doorway_ticks)
+  if not rumbles { return (none, ready) }
+  both_out = ready.tick(ready.leader.other)
+  (both_out, Standing { ..ready, at: both_out + rumble_ticks })
+}
+
 // `leader` is the cube that starts first.
 fn run(layout: [Corridor], leader: Ear, edit rng: random.Rng) -> Race {
   require layout.size > 0
@@ -171,27 +186,63 @@ fn run(layout: [Corridor], leader: Ear, edit rng: random.Rng) -> Race {
     invariant every i in 1..legs.size { is_over_by(legs[i - 1], legs[i].entry) }
 
     corridor = ahead.remove(0)
-    var ready = next.after(corridor_ticks + doorway_ticks), rumble: Int? = none
-    if is_rumble_due(legs.size + 1, ahead.size) {
-      both_out = ready.tick(ready.leader.other)
-      reshuffle(edit ahead, edit rng)
-      rumble = both_out
-      ready = Standing { ..ready, at: both_out + rumble_ticks }
-    }
-
+    (rumble, ready) = pass_through(next, is_rumble_due(legs.size + 1, ahead.size))
+    if rumble is not none { reshuffle(edit ahead, edit rng) }
     legs.push(Leg { corridor, entry: next, rumble, ahead })
     next = jostle(ready, edit rng)
   }
 
-  Race { layout, legs, finish: next.after(home_straight_ticks) }
+  Race { layout, legs, finish: next.after(home_straight_ticks), form: none }
 }
 
-pub fn from_seed(size: hotel.HotelSize, seed: Int) -> Race {
+fn toss(edit rng: random.Rng) -> Ear {
+  if rng.below(2) == 0 { :left } else { :right }
+}
+
+// The cube that gains a step going into a corridor.
+fn gainer(form: Form, corridor: Corridor, edit rng: random.Rng) -> Ear {
+  form.owner(corridor.floor) else toss(edit rng)
+}
+
+// The cubes go on with this lead, once one of them has skidded for as long as that takes.
+fn go_on(ready: Standing, lead: Lead) -> Standing {
+  at = max(ready.tick(lead.leader), ready.tick(lead.leader.other) - lead.gap * eighth)
+  Standing { leader: lead.leader, at, gap: lead.gap }
+}
+
+// Runs a race's route again, with the same rumbles, and lets the floors decide who leads.
+fn run_on_form(route: Race, form: Form, edit rng: random.Rng) -> Race {
+  leader = gainer(form, route.legs[0].corridor, edit rng)
+  var next = Standing { leader, at: starting_tick, gap: 1 }, legs = List<Leg>()
+  for i, leg in route.legs {
+    (rumble, ready) = pass_through(next, leg.rumble is not none)
+    legs.push(Leg { ..leg, entry: next, rumble })
+    lead = if route.legs.get(i + 1) is some(coming) {
+      after_gain(next.lead(), gainer(form, coming.corridor, edit rng))
+    } else if rng.below(6) < upsets_in_six(next.gap) {
+      Lead { leader: next.leader.other, gap: 1 }
+    } else {
+      next.lead()
+    }
+
+    next = go_on(ready, lead)
+  }
+
+  Race { layout: route.layout, legs, finish: next.after(home_straight_ticks), form }
+}
+
+pub fn from_seed(size: hotel.HotelSize, seed: Int, form: Form? = none) -> Race {
   // A hotel of a given size always has the same corridors.
   claim is_permutation(result.layout, Corridor.all[..size])
 
   var rng = random.new(seed)
   layout = hotel.opening_layout(size, edit rng)
-  leader: Ear = if rng.below(2) == 0 { :left } else { :right }
-  run(layout, leader, edit rng)
+  leader = toss(edit rng)
+  plain = run(layout, leader, edit rng)
+  chosen = form else return plain
+
+  // Jostling and reshuffling draw on one stream, so only the whole plain race gives the route. The
+  // tosses have a stream of their own, which says nothing about it. Stream 1 is the sound's grain.
+  var luck = random.stream(seed, 2)
+  run_on_form(plain, chosen, edit luck)
 }

@@ -1,5 +1,6 @@
 import codec
 import sha256
+import ./sample_forms { named }
 
 test "both cubes run each corridor once" (size: hotel.HotelSize, seed: u32) {
   race = from_seed(size, seed)
@@ -94,4 +95,86 @@ test "a race's number gives the race that it always has, in a hotel of any size"
 
   expect codec.hex(sha256.sha256(text))
     == "97459bffc547df39482bd5915ba7676f4892b8cdd94d59c4eff1be905c19d032"
+}
+
+test "form changes neither the route nor the places of the rumbles" (
+  size: hotel.HotelSize,
+  seed: u32,
+  form: Form,
+) {
+  expect route_of(from_seed(size, seed, form)) == route_of(from_seed(size, seed))
+}
+
+fn route_of(race: Race) -> List<(Corridor, Bool)> {
+  race.legs.map(leg => (leg.corridor, leg.rumble is not none))
+}
+
+// The leads from the right cube's puddle to the left cube's, in ticks. A gain moves along by one.
+const ladder = [-12, -8, -4, 4, 8, 12]
+
+fn rung(standing: Standing) -> Int {
+  ladder.find(standing.tick(:right) - standing.tick(:left)) else panic("that isn't a lead")
+}
+
+// Works out who gained going into each corridor, from the leads alone.
+fn gains(race: Race) -> List<Ear> {
+  expect race.legs[0].entry.gap == 1
+  var found: List<Ear> = [race.legs[0].entry.leader]
+  for i in 1..race.legs.size {
+    (before, after) = (rung(race.legs[i - 1].entry), rung(race.legs[i].entry))
+    expect after == min(before + 1, 5) or after == max(before - 1, 0)
+    found.push(if after == min(before + 1, 5) { :left } else { :right })
+  }
+
+  found
+}
+
+test "on form, each corridor moves the lead a step, and a cube gains on its own floor" (
+  size: hotel.HotelSize,
+  seed: u32,
+  form: Form,
+) {
+  race = from_seed(size, seed, form)
+  for i, ear in gains(race) { expect form.owner(race.legs[i].corridor.floor) != ear.other }
+}
+
+// Chance alone would stray from a sixteenth by about 11 races.
+test "on nobody's floor, each toss is fair and fresh" {
+  var counts = Map<List<Ear>, Int>()
+  for seed in 0..sample_size {
+    found = gains(from_seed(8, seed, named("boards,stairs")))
+    counts.increment([found[0], found[1], found[4], found[5]])
+  }
+
+  expect counts.size == 16
+  for _, count in counts { expect (count - sample_size / 16).abs() < 40 }
+}
+
+// Over 1,000 of these races end with each lead, so chance alone would stray by about 0.01.
+test "on form, the last drip is lost one time in three, a splash one in six and a puddle never" {
+  races = List.filled_by(6000, seed => from_seed(10, seed, named("boards,stairs")))
+  for (gap, share) in [(1, 1.0 / 3.0), (2, 1.0 / 6.0), (3, 0.0)] {
+    ends = races.map(race => (race.legs[9].doorway(), race.finish)).filter(end => end.0.gap == gap)
+    upsets = ends.count(((last, finish)) => finish.leader != last.leader)
+    expect ends.size > 1000 and (F64(upsets) / F64(ends.size) - share).abs() < 0.03
+    expect gap < 3 or upsets == 0
+    for (last, finish) in ends {
+      expect finish.gap == if finish.leader == last.leader { gap } else { 1 }
+    }
+  }
+}
+
+// As above, a new digest would change the races that people have kept.
+test "a race's number and form give the race that they always have" {
+  var text = ""
+  for i, form in sample_forms.all() {
+    for size in 8..=24 {
+      for seed in [i, 1000 * size + i, Int.max_value()] {
+        text.add(chronicle(from_seed(size, seed, form)))
+      }
+    }
+  }
+
+  expect codec.hex(sha256.sha256(text))
+    == "a260a73e4ad947cdccc1e816d14978b3b85b05d5979cdb3c526ccd3b8496903f"
 }
