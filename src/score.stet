@@ -2,6 +2,7 @@
 part score_terms
 
 import random
+import ./form { Form }
 import ./hotel { Corridor, Floor }
 import ./knock { Surface }
 import ./race { Ear, Leg, Race, bar, beat, corridor_ticks, eighth }
@@ -36,22 +37,23 @@ fn slope(floor: Floor, ticks_into_bar: Int) -> F64 {
   if floor == :stairs { 2.0.pow(0.5 - F64(ticks_into_bar) / F64(bar)) } else { 1.0 }
 }
 
-fn corridor_notes(corridor: Corridor, entry: Int) -> List<Note> {
+fn corridor_notes(corridor: Corridor, entry: Int, is_halved: Bool) -> List<Note> {
   claim spans(result, entry, entry + 64)
-  claim plays(result, corridor, entry, 64)
+  claim plays(result, corridor, entry, 64, is_halved)
 
   var notes = List<Note>()
   for bar_start in entry..entry + corridor_ticks by bar {
     invariant spans(notes, entry, bar_start)
-    invariant plays(notes, corridor, entry, bar_start - entry)
+    invariant plays(notes, corridor, entry, bar_start - entry, is_halved)
 
     for step, mark in corridor.rhythm.bytes {
       invariant spans(notes, entry, bar_start + 2 * step)
-      invariant plays(notes, corridor, entry, bar_start + 2 * step - entry)
+      invariant plays(notes, corridor, entry, bar_start + 2 * step - entry, is_halved)
 
       for note in strokes(mark, bar_start + 2 * step, surface_of(corridor.floor)) {
         interval = note.interval * slope(corridor.floor, note.tick - bar_start)
-        notes.push(Note { ..note, interval })
+        force = if is_halved { note.force / 2.0 } else { note.force }
+        notes.push(Note { ..note, interval, force })
       }
     }
   }
@@ -120,9 +122,10 @@ fn skid(start: Int, end: Int) -> List<Note> {
   notes
 }
 
-fn leg_notes(leg: Leg, ear: Ear, tune: Tune) -> List<Note> {
+// A cube plays half as hard on its rival's floor, so that it's heard whose floor it is.
+fn leg_notes(leg: Leg, ear: Ear, tune: Tune, form: Form?) -> List<Note> {
   claim spans(result, entry_of(leg, ear), entry_of(leg, ear) + 72)
-  claim plays(result, leg.corridor, entry_of(leg, ear), 64)
+  claim plays(result, leg.corridor, entry_of(leg, ear), 64, is_on_rivals_floor(leg, ear, form))
   claim every note in result { is_on_the_way(note) }
   claim any note in result { note.tick == entry_of(leg, ear) + 64 and is_clink(note) }
 
@@ -131,7 +134,8 @@ fn leg_notes(leg: Leg, ear: Ear, tune: Tune) -> List<Note> {
   }
 
   doorway = leg.doorway()
-  corridor_notes(leg.corridor, leg.entry.tick(ear))
+  is_halved = form?.owner(leg.corridor.floor) == ear.other
+  corridor_notes(leg.corridor, leg.entry.tick(ear), is_halved)
     + flourish(tune, doorway.tick(ear), is_leading: doorway.leader == ear)
 }
 
@@ -176,7 +180,7 @@ pub fn last_tick(race: Race) -> Int { race.finish.at + 2 * bar }
 pub fn part(race: Race, ear: Ear, name: Str) -> List<Note> {
   // The cube plays one note at a time, and each corridor's rhythm when it gets there.
   claim spans(result, 0, race.finish.at + 64)
-  claim every leg in race.legs { runs(result, leg, ear) }
+  claim every leg in race.legs { runs(result, leg, ear, race.form) }
 
   // It doesn't play a corridor's rhythm at any other time.
   claim every note in result {
@@ -195,7 +199,7 @@ pub fn part(race: Race, ear: Ear, name: Str) -> List<Note> {
     invariant played_until == if i == 0 { 48 } else { end_of(race.legs[i - 1], ear) }
     invariant every note in notes { is_on_the_way(note) }
     invariant played_until >= 0 and spans(notes, 0, played_until)
-    invariant every j in 0..i { has_run(notes, race.legs[j], ear, played_until) }
+    invariant every j in 0..i { has_run(notes, race.legs[j], ear, race.form, played_until) }
     invariant every note in notes {
       if is_accent(note) {
         any done in race.legs { is_inside(note.tick, done, ear) }
@@ -209,9 +213,11 @@ pub fn part(race: Race, ear: Ear, name: Str) -> List<Note> {
 
     prove played_until <= entry_of(leg, ear)
     prove if leg.rumble is some(start) { entry_of(leg, ear) + 72 <= start }
-    notes += leg_notes(leg, ear, tune)
-    prove every j in 0..i { has_run(notes, race.legs[j], ear, end_of(leg, ear)) } by {
-      stays_run(earlier, notes, race.legs[j], ear, played_until)
+    notes += leg_notes(leg, ear, tune, race.form)
+    prove every j in 0..i {
+      has_run(notes, race.legs[j], ear, race.form, end_of(leg, ear))
+    } by {
+      stays_run(earlier, notes, race.legs[j], ear, race.form, played_until)
     }
 
     spec played_until = end_of(leg, ear)
@@ -221,8 +227,8 @@ pub fn part(race: Race, ear: Ear, name: Str) -> List<Note> {
   arrival = race.finish.tick(ear)
   notes += home_straight(race.legs[race.legs.size - 1].free_at(ear), arrival)
   notes += homecoming(tune, arrival, is_winner: race.winner() == ear)
-  prove every leg in race.legs { runs(notes, leg, ear) } by {
-    stays_run(earlier, notes, leg, ear, played_until)
+  prove every leg in race.legs { runs(notes, leg, ear, race.form) } by {
+    stays_run(earlier, notes, leg, ear, race.form, played_until)
   }
 
   notes

@@ -23,9 +23,10 @@ fn spelled_out(rhythm: Str) -> Text {
 test "a corridor plays its own rhythm on its own floor, wherever it lands" (
   size: HotelSize,
   seed: u32,
+  form: Form?,
   ear: Ear,
 ) {
-  derby = race.from_seed(size, seed)
+  derby = race.from_seed(size, seed, form)
   notes = part(derby, ear, "Chip")
   for leg in derby.legs {
     entry = leg.entry.tick(ear)
@@ -59,9 +60,10 @@ fn marks_heard(notes: [Note], start: Int, is_on_stairs: Bool) -> Text {
 test "a corridor keeps its accents, and its light and low knocks, wherever it lands" (
   size: HotelSize,
   seed: u32,
+  form: Form?,
   ear: Ear,
 ) {
-  derby = race.from_seed(size, seed)
+  derby = race.from_seed(size, seed, form)
   notes = part(derby, ear, "Chip")
   for leg in derby.legs {
     for start in [leg.entry.tick(ear), leg.entry.tick(ear) + 32] {
@@ -70,8 +72,26 @@ test "a corridor keeps its accents, and its light and low knocks, wherever it la
   }
 }
 
+test "on a cube's own floor its rival plays half as hard, but not its flourish" (
+  size: HotelSize,
+  seed: u32,
+  form: Form,
+  ear: Ear,
+) {
+  derby = race.from_seed(size, seed, form)
+  notes = part(derby, ear, "Chip")
+  for leg in derby.legs {
+    share = if form.owner(leg.corridor.floor) == ear.other { 0.5 } else { 1.0 }
+    expected = leg_notes(leg, ear, tune_for("Chip"), form: none).map(note => {
+      if note.surface == :door_frame { note } else { Note { ..note, force: share * note.force } }
+    })
+
+    expect between(notes, leg.entry.tick(ear), leg.entry.tick(ear) + 72) == expected
+  }
+}
+
 test "the service stairs tumble downward" {
-  first_bar = between(corridor_notes(:service_stairs, 0), 0, 32)
+  first_bar = between(corridor_notes(:service_stairs, 0, is_halved: false), 0, 32)
   expect first_bar.map(note => note.interval).reversed().is_sorted()
   expect first_bar[0].interval > 1.8 * first_bar[first_bar.size - 1].interval
 }
@@ -92,8 +112,9 @@ fn flourishes(notes: [Note]) -> List<List<Note>> {
 test "at each doorway the leader clinks first and louder, and adds the octave" (
   size: HotelSize,
   seed: u32,
+  form: Form?,
 ) {
-  derby = race.from_seed(size, seed)
+  derby = race.from_seed(size, seed, form)
   left = flourishes(part(derby, :left, "Chip"))
   right = flourishes(part(derby, :right, "Berg"))
   for i, leg in derby.legs {
@@ -108,8 +129,8 @@ test "at each doorway the leader clinks first and louder, and adds the octave" (
   }
 }
 
-test "a cube never plays two notes at once" (size: HotelSize, seed: u32, ear: Ear) {
-  notes = part(race.from_seed(size, seed), ear, "Chip")
+test "a cube never plays two notes at once" (size: HotelSize, seed: u32, form: Form?, ear: Ear) {
+  notes = part(race.from_seed(size, seed, form), ear, "Chip")
   for i in 1..notes.size { expect notes[i - 1].tick < notes[i].tick }
 }
 

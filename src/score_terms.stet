@@ -15,29 +15,35 @@ spec fn has_knock(corridor: Corridor, offset: Int) -> Bool {
 }
 
 // The note is the knock that the rhythm has there: on its floor, as strong and as high or low.
-spec fn is_as_written(note: Note, corridor: Corridor, offset: Int) -> Bool {
+spec fn is_as_written(note: Note, corridor: Corridor, offset: Int, is_halved: Bool) -> Bool {
   mark = corridor.rhythm.bytes.get(offset % 32 / 2) else '.'
   has_knock(corridor, offset)
     and note.surface.name == corridor.floor.name
-    and is_struck_as(note, mark)
+    and is_struck_as(note, mark, is_halved)
     and identical(
       note.interval,
       (if mark == 'o' { 0.75 } else { 1.0 }) * slope(corridor.floor, offset % 32),
     )
 }
 
-spec fn is_struck_as(note: Note, mark: u8) -> Bool {
+spec fn is_struck_as(note: Note, mark: u8, is_halved: Bool) -> Bool {
   match mark {
-    'X' => note.force == 1.0
-    'o' => 0.7 <= note.force <= 0.8
-    else => 0.4 <= note.force <= 0.6
+    'X' => note.force == if is_halved { 0.5 } else { 1.0 }
+    'o' => if is_halved { 0.35 <= note.force <= 0.4 } else { 0.7 <= note.force <= 0.8 }
+    else => if is_halved { 0.2 <= note.force <= 0.3 } else { 0.4 <= note.force <= 0.6 }
   }
 }
 
+spec fn is_on_rivals_floor(leg: Leg, ear: Ear, form: Form?) -> Bool {
+  form is some(chosen) and chosen.owner(leg.corridor.floor) is some(owner) and owner != ear
+}
+
 // For `length` ticks from `entry`, the notes are the corridor's rhythm, with none added or missing.
-spec fn plays(notes: [Note], corridor: Corridor, entry: Int, length: Int) -> Bool {
+spec fn plays(notes: [Note], corridor: Corridor, entry: Int, length: Int, is_halved: Bool) -> Bool {
   (every note in notes {
-    if entry <= note.tick < entry + length { is_as_written(note, corridor, note.tick - entry) }
+    if entry <= note.tick < entry + length {
+      is_as_written(note, corridor, note.tick - entry, is_halved)
+    }
   })
     and every tick in entry..entry + length {
       if has_knock(corridor, tick - entry) {
@@ -73,9 +79,9 @@ spec fn is_clink(note: Note) -> Bool { note.surface == :door_frame and 0.5 <= no
 
 // The cube plays the leg's rhythm twice, clinks as it reaches the doorway, and is silent during any
 // rumble.
-spec fn runs(notes: [Note], leg: Leg, ear: Ear) -> Bool {
+spec fn runs(notes: [Note], leg: Leg, ear: Ear, form: Form?) -> Bool {
   entry = entry_of(leg, ear)
-  plays(notes, leg.corridor, entry, 64)
+  plays(notes, leg.corridor, entry, 64, is_on_rivals_floor(leg, ear, form))
     and (any note in notes { note.tick == entry + 64 and is_clink(note) })
     and if leg.rumble is some(start) {
       every note in notes { not (start <= note.tick < start + 32) }
@@ -95,14 +101,14 @@ pub spec fn comes_home(notes: [Note], arrival: Int, is_winner: Bool) -> Bool {
 }
 
 // The leg has been run, and was over by the tick `now`.
-spec fn has_run(notes: [Note], leg: Leg, ear: Ear, now: Int) -> Bool {
-  runs(notes, leg, ear) and entry_of(leg, ear) + 64 <= now and end_of(leg, ear) <= now
+spec fn has_run(notes: [Note], leg: Leg, ear: Ear, form: Form?, now: Int) -> Bool {
+  runs(notes, leg, ear, form) and entry_of(leg, ear) + 64 <= now and end_of(leg, ear) <= now
 }
 
 // Notes that come after a leg is over can't spoil it.
-proof fn stays_run(earlier: [Note], notes: [Note], leg: Leg, ear: Ear, now: Int) {
-  require has_run(earlier, leg, ear, now)
+proof fn stays_run(earlier: [Note], notes: [Note], leg: Leg, ear: Ear, form: Form?, now: Int) {
+  require has_run(earlier, leg, ear, form, now)
   require earlier.size <= notes.size and identical(notes[..earlier.size], earlier)
   require every i in earlier.size..notes.size { notes[i].tick >= now }
-  claim runs(notes, leg, ear)
+  claim runs(notes, leg, ear, form)
 }

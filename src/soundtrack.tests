@@ -1,9 +1,15 @@
+import ./form { Form }
 import ./hotel { HotelSize }
 
 fn racers() -> Cubes { Cubes("Chip", "Berg") }
 
-test "each cube's part is played in its own ear alone" (size: HotelSize, seed: u32, ear: Ear) {
-  derby = race.from_seed(size, seed)
+test "each cube's part is played in its own ear alone" (
+  size: HotelSize,
+  seed: u32,
+  form: Form?,
+  ear: Ear,
+) {
+  derby = race.from_seed(size, seed, form)
   var rng = random.new(seed)
   pan = if ear == :left { 0.0 } else { 1.0 }
   heard = knocks(derby, racers(), 140, edit rng).filter(knock => knock.pan == pan)
@@ -15,9 +21,10 @@ test "each cube's part is played in its own ear alone" (size: HotelSize, seed: u
 test "grain and melting never blur an accent or a low knock" (
   size: HotelSize,
   seed: u32,
+  form: Form?,
   ear: Ear,
 ) {
-  derby = race.from_seed(size, seed)
+  derby = race.from_seed(size, seed, form)
   var rng = random.new(seed)
   heard = knocks(derby, racers(), 140, edit rng).filter(knock => knock.pan == pan_of(ear))
   notes = score.part(derby, ear, racers().name(ear))
@@ -31,9 +38,10 @@ test "grain and melting never blur an accent or a low knock" (
 test "the same note is higher each time that a cube plays it" (
   size: HotelSize,
   seed: u32,
+  form: Form?,
   ear: Ear,
 ) {
-  derby = race.from_seed(size, seed)
+  derby = race.from_seed(size, seed, form)
   var rng = random.new(seed), last_pitch = 0.0
   heard = knocks(derby, racers(), 140, edit rng).filter(knock => knock.pan == pan_of(ear))
   for i, note in score.part(derby, ear, racers().name(ear)) {
@@ -49,8 +57,9 @@ test "the winner's ear rings the bucket first and loudest, and has the last word
   size: HotelSize,
   tempo: Tempo,
   seed: u32,
+  form: Form?,
 ) {
-  derby = race.from_seed(size, seed)
+  derby = race.from_seed(size, seed, form)
   var rng = random.new(seed)
   heard = knocks(derby, racers(), tempo, edit rng).sorted_by(knock => knock.at)
   [first, second] = heard.filter(knock => knock.surface == :bucket)[..] else panic("not two rings")
@@ -65,8 +74,9 @@ test "each reshuffle is heard as hundreds of cubes, and nothing else sounds like
   size: HotelSize,
   tempo: Tempo,
   seed: u32,
+  form: Form?,
 ) {
-  derby = race.from_seed(size, seed)
+  derby = race.from_seed(size, seed, form)
   var rng = random.new(seed)
   heard = knocks(derby, racers(), tempo, edit rng)
   melt = Melt(tempo, score.last_tick(derby))
