@@ -3,6 +3,7 @@ import file_changes
 import io
 import random
 import ./cubes { Cubes }
+import ./form { Form }
 import ./hotel
 import ./knock
 import ./melt
@@ -16,13 +17,14 @@ type Seed = Int where it >= 0, "can't be negative"
 
 // Races two ice cubes through a hotel, one in each ear, and saves the sound as a WAV file.
 data Options {
-  left: Text,                       // the name of the cube in the left ear
-  right: Text,                      // the name of the cube in the right ear
-  out: cli.File?,                   // where to save the sound, in place of derby.wav
-  tempo: melt.Tempo = 140,          // beats a minute at the start, from 60 to 200
+  left: Text,  // the name of the cube in the left ear
+  right: Text,  // the name of the cube in the right ear
+  out: cli.File?,  // where to save the sound, in place of derby.wav
+  tempo: melt.Tempo = 140,  // beats a minute at the start, from 60 to 200
   corridors: hotel.HotelSize = 15,  // the hotel's size, from 8 to 24
-  seed: Seed?,                      // run the race with this number again, given the same size
-  no_spoilers: Bool,                // don't print the result, so that you can bet too
+  seed: Seed?,  // run the race with this number again, given its size and form
+  form: Form?,  // the floors that each cube is best on, as in tile+stairs,boards
+  no_spoilers: Bool,  // don't print the result, so that you can bet too
 }
 
 Options is cli.Cli {
@@ -31,7 +33,8 @@ Options is cli.Cli {
   out as "-o --out",
   tempo as "-t --tempo",
   corridors as "-c --corridors",
-  seed as "-s --seed"
+  seed as "-s --seed",
+  form as "--form FLOORS"
 }
 
 // These bytes are the WAV file of the race that was run, in which its winner is heard to win.
@@ -55,11 +58,13 @@ spec fn printed() -> [u8]? {
 }
 
 fn main() -> u8 {
-  // The race depends on nothing but the hotel's size and its number, so not on names or tempo.
+  // The race depends on nothing but the hotel's size, its number and any form, so not on names or
+  // tempo.
   claim race.from_seed.calls.size <= 1
-  claim before race.from_seed(size, seed, _) {
+  claim before race.from_seed(size, seed, form) {
     any cli.read<Options>(_, _, _, _, _) returned options {
       size == options.corridors
+        and form == options.form
         and if options.seed is some(chosen) {
           seed == chosen
         } else {
@@ -68,10 +73,10 @@ fn main() -> u8 {
     }
   }
 
-  // The first line gives both of those, so it's all that's needed to run the race again.
+  // The first line gives all of those, so it's all that's needed to run the race again.
   claim if result == 0 and cli.report never called {
-    any race.from_seed(size, seed, _) returned _ {
-      printed() is some(out) and report.identifies(out, size, seed)
+    any race.from_seed(size, seed, form) returned _ {
+      printed() is some(out) and report.identifies(out, size, seed, form)
     }
   }
 
@@ -137,7 +142,7 @@ fn main() -> u8 {
   }
 
   seed = options.seed else Random.below(1_000_000)
-  derby = race.from_seed(options.corridors, seed)
+  derby = race.from_seed(options.corridors, seed, options.form)
   var grain = random.stream(seed, 1)
   sound = wav.encode(knock.render(soundtrack.knocks(derby, racers, options.tempo, edit grain)))
   name = options.out?.text() else "derby.wav"
@@ -154,6 +159,6 @@ fn main() -> u8 {
 
   // Either stream got the same text. Saying so keeps the proofs of its first and last lines short.
   prove printed() is some(out) and out == printout.bytes + ['\n']
-  prove report.identifies(printout.bytes + ['\n'], options.corridors, seed)
+  prove report.identifies(printout.bytes + ['\n'], options.corridors, seed, options.form)
   0
 }

@@ -122,7 +122,7 @@ fn result_by_ear(left: Str, right: Str, options: Str) -> Text {
 }
 
 test "names and tempo have no effect on the route or the result" with scenarios {
-  race = "-c 8 -s {each(0..3)}"
+  race = "-c 8 -s {each("0", "1", "2", "3 --form tile,boards")}"
   with_tool(() => {
     usual = result_by_ear("Chip", "Berg", "{race} -t 200")
     expect result_by_ear("Berg", "Chip", "{race} -t 200") == usual
@@ -209,5 +209,30 @@ test "a file's name is shown on one line, and saved as given" with scenarios {
 
       """
     expect read_file_bytes(name) is some(sound) and sound.starts_with("RIFF")
+  })
+}
+
+test "a wrong form is refused, and nothing is saved" with scenarios {
+  option =
+    each("--form tile+boards,boards", "--form tile+carpet+boards,stairs", "--form ''", "--form")
+
+  with_tool(() => {
+    expect refusal("Chip Berg {option}").lines()[0].contains("--form")
+    expect read_file_bytes("derby.wav") is none
+  })
+}
+
+test "the first line is all that's needed to run a race on form again" with scenarios {
+  with_tool(() => {
+    first = run_command("Chip Berg -c 8 -t 200 --form stairs+tile,boards").stdout
+    sound = read_file_bytes("derby.wav")
+    [_, number, size, form] = first.lines()[0].split_text(", ").list()[..]
+      else panic("the first line doesn't have four parts")
+    options = "-s {number.trim_prefix("race ")} -c {size.trim_suffix(" corridors")} --{form}"
+    again = run_command("Chip Berg -t 200 {options} -o again.wav").stdout
+    expect again == first.replace("derby.wav", "again.wav")
+    expect read_file_bytes("again.wav") == sound
+    expect first.lines()[1] == "Left ear:  Chip, best on tile and stairs"
+    expect first.lines()[2] == "Right ear: Berg, best on boards"
   })
 }

@@ -1,6 +1,7 @@
 // What's printed about a race.
 import system
 import ./cubes { Cubes }
+import ./form { Form }
 import ./race { Ear, Gap, Race }
 
 table margin(gap: Gap) -> Str {
@@ -9,19 +10,29 @@ table margin(gap: Gap) -> Str {
   3 => "a puddle"
 }
 
-// The text's first line gives this race's number and its hotel's size.
-pub spec fn identifies(text: [u8], size: Int, seed: Int) -> Bool {
-  text.starts_with("Ice Cube Corridor Derby, race {seed}, {size} corridors\n")
+// The text's first line gives this race's number, its hotel's size and any form.
+pub spec fn identifies(text: [u8], size: Int, seed: Int, form: Form?) -> Bool {
+  match form {
+    some(chosen) =>
+      text.starts_with("Ice Cube Corridor Derby, race {seed}, {size} corridors, form {chosen}\n")
+    none => text.starts_with("Ice Cube Corridor Derby, race {seed}, {size} corridors\n")
+  }
+}
+
+fn racer(cubes: Cubes, ear: Ear, form: Form?) -> Text {
+  chosen = form else return cubes.name(ear)
+  "{cubes.name(ear)}, best on {chosen.floor_names(ear, " and ")}"
 }
 
 // Says which race it is and who is in which ear, and gives nothing away.
-fn card(cubes: Cubes, size: Int, seed: Int) -> Text {
-  claim identifies(result, size, seed)
+fn card(cubes: Cubes, size: Int, seed: Int, form: Form?) -> Text {
+  claim identifies(result, size, seed, form)
 
+  on_form = if form is some(chosen) { ", form {chosen}" } else { "" }
   """
-    Ice Cube Corridor Derby, race {seed}, {size} corridors
-    Left ear:  {cubes.name(:left)}
-    Right ear: {cubes.name(:right)}
+    Ice Cube Corridor Derby, race {seed}, {size} corridors{on_form}
+    Left ear:  {racer(cubes, :left, form)}
+    Right ear: {racer(cubes, :right, form)}
     """
 }
 
@@ -65,7 +76,7 @@ pub fn printout(
   out: Str,
   no_spoilers: Bool,
 ) -> Text {
-  claim identifies(result, size, seed)
+  claim identifies(result, size, seed, race.form)
   claim no_spoilers or announces(result, cubes, race.winner(), race.finish.gap)
 
   ending = if no_spoilers {
@@ -74,5 +85,5 @@ pub fn printout(
     commentary(race, cubes)
   }
 
-  "{card(cubes, size, seed)}\n{saved_as(out)}\n\n{ending}"
+  "{card(cubes, size, seed, race.form)}\n{saved_as(out)}\n\n{ending}"
 }

@@ -164,10 +164,17 @@ fn is_each_once(route: [Corridor], hotel: [Corridor]) -> Bool {
   route.size == hotel.size and hotel.all(corridor => route.has(corridor))
 }
 
-fn check_race(seed: Int, size: Int, tempo: Int) {
+fn check_race(seed: Int, size: Int, tempo: Int, form: Str? = none) {
   program = Env.get("PROGRAM") else fail error.other("PROGRAM isn't set")
   Console.print("race {seed}, with {size} corridors at tempo {tempo}")
-  printed = exec.output("{program} Chip Berg -s {seed} -c {size} -t {tempo}", timeout: 60s)
+  printed = match form {
+    some(floors) => exec.output(
+      "{program} Chip Berg -s {seed} -c {size} -t {tempo} --form {exec.any_argument(floors)}",
+      timeout: 60s,
+    )
+    none => exec.output("{program} Chip Berg -s {seed} -c {size} -t {tempo}", timeout: 60s)
+  }
+
   file = io.read("derby.wav")
   ears = List.filled_by(2, ear => follow_pulse(onsets(samples_in(file, ear)), tempo))
   check(ears.all(ear => 1.35 < ear.quickening < 1.4), "the pulse doesn't end about 40% quicker")
@@ -183,4 +190,10 @@ fn main() {
   check_race(0, 8, 60)
   check_race(1, 24, 60)  // the longest race
   check_race(2, 24, 200)
+
+  // Between them, these have each cube play every corridor half as hard.
+  check_race(3, 24, 200, "tile+boards,carpet+stairs")
+  check_race(4, 24, 60, "carpet+stairs,tile+boards")
+  check_race(7, 15, 140, "boards,stairs")
+  check_race(1, 8, 200, "tile,boards")
 }
