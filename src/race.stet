@@ -111,7 +111,7 @@ pub fn jostles_evenly(ready: Standing, rng: random.Rng) -> Bool {
 
 // The first rumble lets the floors' cycle come around and start again, and then one comes every
 // few corridors, while there are still two to swap.
-fn is_rumble_due(corridors_run: Int, corridors_ahead: Int) -> Bool {
+pub fn is_rumble_due(corridors_run: Int, corridors_ahead: Int) -> Bool {
   corridors_run >= 6 and corridors_run % 3 == 0 and corridors_ahead >= 2
 }
 
