@@ -145,3 +145,14 @@ fn wins(ways: Ways, ear: Ear) -> Integer {
 
   total
 }
+
+// The chances as they're printed: the likelier winner, with a whole percent.
+pub type Odds = evens | favorite(ear: Ear, percent: Int)
+
+pub fn Chances.odds(self) -> Odds {
+  (ear, won) = if @left.compare(@right) > 0 { (Ear.left, @left) } else { (Ear.right, @right) }
+  total = @left.add(@right)
+  percent = won.mul_int(100).div_rounded(total, :half_up)?.to_int() else panic("somebody wins")
+  if percent == 50 { return :evens }
+  :favorite(ear, if won == total { 100 } else { min(percent, 99) })
+}

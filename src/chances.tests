@@ -108,3 +108,19 @@ test "swapping the cubes' floors swaps their opening chances, for every size and
       == Chances { left: opening.right, right: opening.left }
   }
 }
+
+fn odds_of(left: Int, right: Int) -> Odds {
+  Chances { left: Integer.from_int(left), right: Integer.from_int(right) }.odds()
+}
+
+test odds_of {
+  5, 3                         => :favorite(:left, 63)
+  3, 5                         => :favorite(:right, 63)
+  1, 1                         => :evens
+  5049, 4951                   => :evens
+  4951, 5049                   => :evens
+  505, 495                     => :favorite(:left, 51)
+  495, 505                     => :favorite(:right, 51)
+  1, 1_000_000_000_000_000_000 => :favorite(:right, 99)
+  0, 6                         => :favorite(:right, 100)
+}

@@ -236,3 +236,99 @@ test "the first line is all that's needed to run a race on form again" with scen
     expect first.lines()[2] == "Right ear: Berg, best on boards"
   })
 }
+
+test "a leader that has used up its floors is the outsider" with scenarios {
+  with_tool(() => {
+    expect run_command("Chip Berg -s 194 -c 15 --form tile+boards,carpet+stairs").stdout == """
+      Ice Cube Corridor Derby, race 194, 15 corridors, form tile+boards,carpet+stairs
+      Left ear:  Chip, best on tile and boards
+      Right ear: Berg, best on carpet and stairs
+      Chances:   Chip 66%
+      Saved as derby.wav
+
+      Pool Deck (tile)          Chip by a drip (Chip 66%)
+      West Wing (carpet)        Berg by a drip (Chip 66%)
+      Billiard Room (boards)    Chip by a drip (Chip 66%)
+      Fire Escape (stairs)      Berg by a drip (Chip 66%)
+      Lobby (tile)              Chip by a drip (Chip 66%)
+      Bridal Suite (carpet)     Berg by a drip (Chip 66%)
+        ~ The ice machine rumbles, and the last 9 corridors change order. ~
+      Service Stairs (stairs)   Berg by a splash (Chip 68%)
+      Cellar Steps (stairs)     Berg by a puddle (Chip 73%)
+      East Wing (carpet)        Berg by a puddle (Chip 88%)
+        ~ The ice machine rumbles, and the last 6 corridors change order. ~
+      Lounge (carpet)           Berg by a puddle (Chip 100%)
+      Gallery (boards)          Berg by a splash (Chip 100%)
+      Piano Bar (boards)        Berg by a drip (Chip 100%)
+        ~ The ice machine rumbles, and the last 3 corridors change order. ~
+      Ballroom (boards)         Chip by a drip (Chip 100%)
+      Kitchen (tile)            Chip by a splash (Chip 100%)
+      Spa (tile)                Chip by a puddle (Chip 100%)
+
+      Chip wins by a puddle, in the left ear!
+
+      """
+  })
+}
+
+test "the chances follow a race through four rumbles" with scenarios {
+  with_tool(() => {
+    expect run_command("Chip Berg -s 8 -c 18 --form stairs+boards,carpet+tile").stdout == """
+      Ice Cube Corridor Derby, race 8, 18 corridors, form boards+stairs,tile+carpet
+      Left ear:  Chip, best on boards and stairs
+      Right ear: Berg, best on tile and carpet
+      Chances:   Berg 65%
+      Saved as derby.wav
+
+      Spa (tile)                Berg by a drip (Berg 65%)
+      Lounge (carpet)           Berg by a splash (Berg 65%)
+      Piano Bar (boards)        Berg by a drip (Berg 65%)
+      Fire Escape (stairs)      Chip by a drip (Berg 65%)
+      Pool Deck (tile)          Berg by a drip (Berg 65%)
+      Library (carpet)          Berg by a splash (Berg 65%)
+        ~ The ice machine rumbles, and the last 12 corridors change order. ~
+      West Wing (carpet)        Berg by a puddle (Berg 60%)
+      Laundry (tile)            Berg by a puddle (Chip 57%)
+      Kitchen (tile)            Berg by a puddle (Chip 76%)
+        ~ The ice machine rumbles, and the last 9 corridors change order. ~
+      East Wing (carpet)        Berg by a puddle (Chip 86%)
+      Lobby (tile)              Berg by a puddle (Chip 98%)
+      Gallery (boards)          Berg by a splash (Chip 98%)
+        ~ The ice machine rumbles, and the last 6 corridors change order. ~
+      Bridal Suite (carpet)     Berg by a puddle (Chip 100%)
+      Billiard Room (boards)    Berg by a splash (Chip 100%)
+      Service Stairs (stairs)   Berg by a drip (Chip 100%)
+        ~ The ice machine rumbles, and the last 3 corridors change order. ~
+      Ballroom (boards)         Chip by a drip (Chip 100%)
+      Cellar Steps (stairs)     Chip by a splash (Chip 100%)
+      Grand Staircase (stairs)  Chip by a puddle (Chip 100%)
+
+      Chip wins by a puddle, in the left ear!
+
+      """
+  })
+}
+
+test "--no-spoilers gives the form and the opening chances" with scenarios {
+  (seed, size, typed, form, left, right, odds) = each(
+    (7, 15, "boards,stairs", "boards,stairs", "boards", "stairs", "Chip 62%"),
+    (1, 8, "tile,boards", "tile,boards", "tile", "boards", "Berg 63%"),
+    (3, 24, "stairs+tile,boards", "tile+stairs,boards", "tile and stairs", "boards", "Chip 80%"),
+    (2, 13, "boards,stairs", "boards,stairs", "boards", "stairs", "evens"),
+  )
+
+  with_tool(() => {
+    result = run_command("Chip Berg -s {seed} -c {size} --form {typed} --no-spoilers")
+    expect result.exit_code == 0
+    expect result.stdout == """
+      Ice Cube Corridor Derby, race {seed}, {size} corridors, form {form}
+      Left ear:  Chip, best on {left}
+      Right ear: Berg, best on {right}
+      Chances:   {odds}
+      Saved as derby.wav
+
+      For the result, run this again with --seed {seed} in place of --no-spoilers.
+
+      """
+  })
+}

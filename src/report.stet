@@ -1,5 +1,6 @@
 // What's printed about a race.
 import system
+import ./chances
 import ./cubes { Cubes }
 import ./form { Form }
 import ./race { Ear, Gap, Race }
@@ -36,6 +37,17 @@ fn card(cubes: Cubes, size: Int, seed: Int, form: Form?) -> Text {
     """
 }
 
+// Gives the chances after this many doorways, or none if the race isn't on form.
+fn quote(race: Race, cubes: Cubes, doorways: Int) -> Text? {
+  form = try race.form
+  heard = race.legs[..doorways]
+  floors = heard.map(leg => leg.corridor.floor)
+  match chances.after(race.legs.size, form, floors, heard.last()?.entry.lead()).odds() {
+    :evens => "evens"
+    :favorite(ear, percent) => "{cubes.name(ear)} {percent}%"
+  }
+}
+
 // The text's last line says that the cube in this ear has won, by this much.
 pub spec fn announces(text: [u8], cubes: Cubes, ear: Ear, gap: Gap) -> Bool {
   side = if ear == :left { "left" } else { "right" }
@@ -47,10 +59,11 @@ pub fn commentary(race: Race, cubes: Cubes) -> Text {
   claim announces(result, cubes, race.winner(), race.finish.gap)
 
   var lines = List<Text>()
-  for leg in race.legs {
+  for i, leg in race.legs {
     place = "{leg.corridor.title} ({leg.corridor.floor.name})"
     doorway = leg.doorway()
-    lines.push("{place.pad_end(26)}{cubes.name(doorway.leader)} by {margin(doorway.gap)}")
+    odds = if quote(race, cubes, i + 1) is some(quoted) { " ({quoted})" } else { "" }
+    lines.push("{place.pad_end(26)}{cubes.name(doorway.leader)} by {margin(doorway.gap)}{odds}")
     if leg.rumble is not none {
       lines.push(
         "  ~ The ice machine rumbles, and the last {leg.ahead.size} corridors change order. ~"
@@ -85,5 +98,6 @@ pub fn printout(
     commentary(race, cubes)
   }
 
-  "{card(cubes, size, seed, race.form)}\n{saved_as(out)}\n\n{ending}"
+  odds = if quote(race, cubes, 0) is some(quoted) { "Chances:   {quoted}\n" } else { "" }
+  "{card(cubes, size, seed, race.form)}\n{odds}{saved_as(out)}\n\n{ending}"
 }

@@ -1,5 +1,6 @@
 import io
 import ./race { from_seed }
+import ./sample_forms { named }
 
 // This race has every margin, and the leader at the last doorway loses it.
 test "the commentary gives each doorway's leader, each rumble and then the winner" {
@@ -52,4 +53,23 @@ test "nor can any run of them" (name: Text) { check_shown(name) }
 
 test "colors are escaped, but quotes, braces and backslashes aren't" {
   check_shown(each("\u{1b}[31mred\u{1b}[0m", "a\tb\r\n", `{"a": "b\c"}`))
+}
+
+test "races that go alike up to a doorway show the same chances up to there" {
+  form = named(each("boards,stairs", "tile+boards,carpet+stairs"))
+  var shown = Map<Text, Text>(), repeats_after_rumbles = 0
+  for seed in 0..400 {
+    race = from_seed(12, seed, form)
+    lines = commentary(race, Cubes("Chip", "Berg")).lines().map(line => "{line}")
+    doorways = lines.filter(line => line.ends_with(")"))
+    var story = ""
+    for i, leg in race.legs {
+      story.add("{leg.corridor.floor} {leg.doorway().lead()} ")
+      odds = doorways[i].cut_last('(').1 else panic("the line has no chances")
+      if i >= 9 and shown.has(story) { repeats_after_rumbles += 1 }
+      expect shown.get_or_insert(story, odds) == odds
+    }
+  }
+
+  expect repeats_after_rumbles > 20
 }

@@ -52,8 +52,10 @@ def count_rumbles(ears, tempo):
     return len(marks.split())
 
 
-def check(seed, corridors=15, tempo=140):
+def check(seed, corridors=15, tempo=140, form=None):
     options = ("--seed", seed, "--corridors", corridors, "--tempo", tempo)
+    if form:
+        options += ("--form", form)
     lines, ears = race(*options)
     rings = sorted((*bucket_ring(ears[ear], BUCKET_HERTZ[ear]), ear) for ear in ears)
     (first_time, first_strength, winner), (second_time, second_strength, _) = rings
@@ -69,3 +71,4 @@ if __name__ == "__main__":
     assert {check(seed) for seed in range(6)} == {"left", "right"}
     check(6, corridors=8, tempo=200)  # the shortest race
     check(7, corridors=24, tempo=60)  # the longest
+    assert {check(seed, form="boards,stairs") for seed in range(10)} == {"left", "right"}

@@ -106,6 +106,7 @@ if __name__ == "__main__":
     for out in STDOUT_NAMES:
         check_standard_output(out)
         check_standard_output(out, "--no-spoilers")
+        check_standard_output(out, "--form", "boards,stairs")
     check_standard_output("/dev/stdout", "-c", "24", "-t", "60")  # the longest race
     check_named_pipe()
     for out in [*STDOUT_NAMES, "player"]:

@@ -164,6 +164,13 @@ fn is_each_once(route: [Corridor], hotel: [Corridor]) -> Bool {
   route.size == hotel.size and hotel.all(corridor => route.has(corridor))
 }
 
+// On form, each doorway's line ends with the chances, which aren't in the sound.
+fn without_chances(printed: Str) -> Text {
+  printed.split('\n')
+    .map(line => if line.ends_with(")") { line.cut_last('(').0.trim_end() } else { line })
+    .join("\n")
+}
+
 fn check_race(seed: Int, size: Int, tempo: Int, form: Str? = none) {
   program = Env.get("PROGRAM") else fail error.other("PROGRAM isn't set")
   Console.print("race {seed}, with {size} corridors at tempo {tempo}")
@@ -179,7 +186,8 @@ fn check_race(seed: Int, size: Int, tempo: Int, form: Str? = none) {
   ears = List.filled_by(2, ear => follow_pulse(onsets(samples_in(file, ear)), tempo))
   check(ears.all(ear => 1.35 < ear.quickening < 1.4), "the pulse doesn't end about 40% quicker")
   heard = commentary(ears, size)
-  if printed.cut_text("\n\n").1 != heard {
+  audible = if form is none { printed } else { without_chances(printed) }
+  if audible.cut_text("\n\n").1 != heard {
     Console.print("Printed:\n{printed}\nHeard:\n{heard}")
     fail error.other("the printout isn't what was heard")
   }
