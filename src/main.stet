@@ -76,7 +76,7 @@ fn main() -> u8 {
   // The first line gives all of those, so it's all that's needed to run the race again.
   claim if result == 0 and cli.report never called {
     any race.from_seed(size, seed, form) returned _ {
-      printed() is some(out) and report.identifies(out, size, seed, form)
+      printed() is some(out) and report.identifies(out, size, seed, report.form_clause(form))
     }
   }
 
@@ -159,6 +159,11 @@ fn main() -> u8 {
 
   // Either stream got the same text. Saying so keeps the proofs of its first and last lines short.
   prove printed() is some(out) and out == printout.bytes + ['\n']
-  prove report.identifies(printout.bytes + ['\n'], options.corridors, seed, options.form)
+  prove report.identifies(
+    printout.bytes + ['\n'],
+    options.corridors,
+    seed,
+    report.form_clause(options.form),
+  )
   0
 }

@@ -77,6 +77,13 @@ pub type Race {
   claim every i in 1..@legs.size { is_over_by(@legs[i - 1], @legs[i].entry) }
   claim @legs.size > 0 and is_over_by(@legs[@legs.size - 1], @finish)
 
+  // On form, one cube gains a step going into each corridor, and then there may be an upset.
+  claim if @form is some(form) {
+    @legs.size > 0
+      and goes_by_form(@legs, form)
+      and may_finish(@legs[@legs.size - 1].entry, @finish)
+  }
+
 pub fn Race.winner(self) -> Ear {
   // The winner reaches the bucket at least an eighth note before the other cube.
   claim @finish.tick(result) + eighth <= @finish.tick(result.other)
@@ -171,7 +178,7 @@ fn pass_through(entry: Standing, rumbles: Bool) -> (Int?, Standing) {
 fn run(layout: [Corridor], leader: Ear, edit rng: random.Rng) -> Race {
   require layout.size > 0
   proved require every corridor in layout { layout.count_of(corridor) == 1 }
-  claim result.layout == layout
+  claim result.layout == layout and result.form is none
 
   var next = Standing { leader, at: starting_tick, gap: 1 }, ahead = copy layout, legs = List<Leg>()
   while not ahead.is_empty() {
@@ -206,15 +213,79 @@ fn gainer(form: Form, corridor: Corridor, edit rng: random.Rng) -> Ear {
 
 // The cubes go on with this lead, once one of them has skidded for as long as that takes.
 fn go_on(ready: Standing, lead: Lead) -> Standing {
+  claim result.leader == lead.leader and result.gap == lead.gap
+  claim every ear: Ear { result.tick(ear) >= ready.tick(ear) }
+  claim result.tick(:left) == ready.tick(:left) or result.tick(:right) == ready.tick(:right)
+
   at = max(ready.tick(lead.leader), ready.tick(lead.leader.other) - lead.gap * eighth)
   Standing { leader: lead.leader, at, gap: lead.gap }
 }
 
+// How many steps a cube is ahead, which is negative if it's behind.
+spec fn steps_ahead(standing: Standing, ear: Ear) -> Int {
+  if standing.leader == ear { standing.gap } else { -standing.gap }
+}
+
+// A cube has gained a step, and not on its rival's floor. It goes straight from a drip behind to a
+// drip ahead, and no further than a puddle.
+spec fn is_gain(before: Standing, after: Standing, corridor: Corridor, form: Form) -> Bool {
+  any ear: Ear {
+    steps = steps_ahead(before, ear)
+    form.owner(corridor.floor) != ear.other
+      and steps_ahead(after, ear) == if steps == -1 { 1 } else { min(steps + 1, 3) }
+  }
+}
+
+spec fn is_first_gain(entry: Standing, corridor: Corridor, form: Form) -> Bool {
+  entry.gap == 1 and form.owner(corridor.floor) != entry.leader.other
+}
+
+spec fn goes_by_form(legs: [Leg], form: Form) -> Bool {
+  (legs.size == 0 or is_first_gain(legs[0].entry, legs[0].corridor, form))
+    and every i in 1..legs.size {
+      is_gain(legs[i - 1].entry, legs[i].entry, legs[i].corridor, form)
+    }
+}
+
+// The last margin stands, or else it was less than a puddle and the other cube wins by a drip.
+spec fn may_finish(last: Standing, finish: Standing) -> Bool {
+  if finish.leader == last.leader {
+    finish.gap == last.gap
+  } else {
+    last.gap < 3 and finish.gap == 1
+  }
+}
+
+// The legs have the same corridors, and the same rumbles.
+spec fn is_same_route(legs: [Leg], others: [Leg]) -> Bool {
+  legs.size == others.size and every i in 0..legs.size {
+    legs[i].corridor == others[i].corridor
+      and legs[i].ahead == others[i].ahead
+      and (legs[i].rumble is none) == (others[i].rumble is none)
+  }
+}
+
 // Runs a race's route again, with the same rumbles, and lets the floors decide who leads.
 fn run_on_form(route: Race, form: Form, edit rng: random.Rng) -> Race {
+  claim result.form == form and result.layout == route.layout
+  claim is_same_route(result.legs, route.legs)
+
   leader = gainer(form, route.legs[0].corridor, edit rng)
   var next = Standing { leader, at: starting_tick, gap: 1 }, legs = List<Leg>()
   for i, leg in route.legs {
+    invariant is_same_route(legs, route.legs[..i])
+    invariant starting_tick == if i == 0 { next.at } else { legs[0].entry.at }
+    invariant if i > 0 { is_over_by(legs[i - 1], next) }
+    invariant every j in 1..i { is_over_by(legs[j - 1], legs[j].entry) }
+    invariant goes_by_form(legs, form)
+    invariant if i == 0 {
+      is_first_gain(next, route.legs[0].corridor, form)
+    } else if i < route.legs.size {
+      is_gain(legs[i - 1].entry, next, route.legs[i].corridor, form)
+    } else {
+      may_finish(legs[i - 1].entry, next)
+    }
+
     (rumble, ready) = pass_through(next, leg.rumble is not none)
     legs.push(Leg { ..leg, entry: next, rumble })
     lead = if route.legs.get(i + 1) is some(coming) {
@@ -228,12 +299,14 @@ fn run_on_form(route: Race, form: Form, edit rng: random.Rng) -> Race {
     next = go_on(ready, lead)
   }
 
+  prove legs.map(leg => leg.corridor) == route.legs.map(leg => leg.corridor)
   Race { layout: route.layout, legs, finish: next.after(home_straight_ticks), form }
 }
 
 pub fn from_seed(size: hotel.HotelSize, seed: Int, form: Form? = none) -> Race {
   // A hotel of a given size always has the same corridors.
   claim is_permutation(result.layout, Corridor.all[..size])
+  claim result.form == form
 
   var rng = random.new(seed)
   layout = hotel.opening_layout(size, edit rng)
@@ -245,4 +318,8 @@ pub fn from_seed(size: hotel.HotelSize, seed: Int, form: Form? = none) -> Race {
   // tosses have a stream of their own, which says nothing about it. Stream 1 is the sound's grain.
   var luck = random.stream(seed, 2)
   run_on_form(plain, chosen, edit luck)
+}
+
+pub proof fn form_keeps_the_route(size: hotel.HotelSize, seed: Int, form: Form) {
+  claim is_same_route(from_seed(size, seed, form).legs, from_seed(size, seed).legs)
 }

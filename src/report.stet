@@ -11,13 +11,14 @@ table margin(gap: Gap) -> Str {
   3 => "a puddle"
 }
 
-// The text's first line gives this race's number, its hotel's size and any form.
-pub spec fn identifies(text: [u8], size: Int, seed: Int, form: Form?) -> Bool {
-  match form {
-    some(chosen) =>
-      text.starts_with("Ice Cube Corridor Derby, race {seed}, {size} corridors, form {chosen}\n")
-    none => text.starts_with("Ice Cube Corridor Derby, race {seed}, {size} corridors\n")
-  }
+// What a form adds to the first line.
+pub fn form_clause(form: Form?) -> Text {
+  if form is some(chosen) { ", form {chosen}" } else { "" }
+}
+
+// The text's first line gives this race's number, its hotel's size and then its `form_clause`.
+pub spec fn identifies(text: [u8], size: Int, seed: Int, clause: Str) -> Bool {
+  text.starts_with("Ice Cube Corridor Derby, race {seed}, {size} corridors{clause}\n")
 }
 
 fn racer(cubes: Cubes, ear: Ear, form: Form?) -> Text {
@@ -27,11 +28,10 @@ fn racer(cubes: Cubes, ear: Ear, form: Form?) -> Text {
 
 // Says which race it is and who is in which ear, and gives nothing away.
 fn card(cubes: Cubes, size: Int, seed: Int, form: Form?) -> Text {
-  claim identifies(result, size, seed, form)
+  claim identifies(result, size, seed, form_clause(form))
 
-  on_form = if form is some(chosen) { ", form {chosen}" } else { "" }
   """
-    Ice Cube Corridor Derby, race {seed}, {size} corridors{on_form}
+    Ice Cube Corridor Derby, race {seed}, {size} corridors{form_clause(form)}
     Left ear:  {racer(cubes, :left, form)}
     Right ear: {racer(cubes, :right, form)}
     """
@@ -89,7 +89,7 @@ pub fn printout(
   out: Str,
   no_spoilers: Bool,
 ) -> Text {
-  claim identifies(result, size, seed, race.form)
+  claim identifies(result, size, seed, form_clause(race.form))
   claim no_spoilers or announces(result, cubes, race.winner(), race.finish.gap)
 
   ending = if no_spoilers {
