@@ -149,10 +149,33 @@ fn wins(ways: Ways, ear: Ear) -> Integer {
 // The chances as they're printed: the likelier winner, with a whole percent.
 pub type Odds = evens | favorite(ear: Ear, percent: Int)
 
+// A share of `won` in `total` is this percent to the nearest, with halves going up. Only a
+// certainty is 100, so 99 covers all that's between.
+spec fn rounds_to(won: Int, total: Int, percent: Int) -> Bool {
+  (percent == 100) == (won == total)
+    and (2 * percent - 1) * total <= 200 * won
+    and (percent == 99 or 200 * won < (2 * percent + 1) * total)
+}
+
+fn percent_of(won: Integer, total: Integer) -> Int {
+  claim if 0 <= won.value() <= total.value() { rounds_to(won.value(), total.value(), result) }
+  claim if 0 <= total.value() <= 2 * won.value() { result >= 50 }
+
+  nearest = won.mul_int(100).div_rounded(total, :half_up)?.to_int() else panic("somebody wins")
+  if won.compare(total) == 0 { 100 } else { min(nearest, 99) }
+}
+
 pub fn Chances.odds(self) -> Odds {
+  claim if @left.value() >= 0 and @right.value() >= 0 {
+    both = @left.value() + @right.value()
+    match result {
+      :evens => rounds_to(max(@left.value(), @right.value()), both, 50)
+      :favorite(:left, shown) => shown > 50 and rounds_to(@left.value(), both, shown)
+      :favorite(:right, shown) => shown > 50 and rounds_to(@right.value(), both, shown)
+    }
+  }
+
   (ear, won) = if @left.compare(@right) > 0 { (Ear.left, @left) } else { (Ear.right, @right) }
-  total = @left.add(@right)
-  percent = won.mul_int(100).div_rounded(total, :half_up)?.to_int() else panic("somebody wins")
-  if percent == 50 { return :evens }
-  :favorite(ear, if won == total { 100 } else { min(percent, 99) })
+  percent = percent_of(won, @left.add(@right))
+  if percent == 50 { :evens } else { :favorite(ear, percent) }
 }

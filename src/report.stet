@@ -48,6 +48,21 @@ fn quote(race: Race, cubes: Cubes, doorways: Int) -> Text? {
   }
 }
 
+// Two races that go alike up to a doorway have the same chances there, whatever happens next.
+pub proof fn gives_nothing_away(one: Race, other: Race, cubes: Cubes, doorways: Int) {
+  require one.form == other.form and one.legs.size == other.legs.size
+  require 0 <= doorways <= one.legs.size
+  require every i in 0..doorways {
+    one.legs[i].corridor.floor == other.legs[i].corridor.floor
+      and one.legs[i].entry.lead() == other.legs[i].entry.lead()
+  }
+
+  claim quote(one, cubes, doorways) == quote(other, cubes, doorways)
+
+  prove one.legs[..doorways].map(leg => leg.corridor.floor)
+    == other.legs[..doorways].map(leg => leg.corridor.floor)
+}
+
 // The text's last line says that the cube in this ear has won, by this much.
 pub spec fn announces(text: [u8], cubes: Cubes, ear: Ear, gap: Gap) -> Bool {
   side = if ear == :left { "left" } else { "right" }
