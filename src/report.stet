@@ -58,9 +58,6 @@ pub proof fn gives_nothing_away(one: Race, other: Race, cubes: Cubes, doorways: 
   }
 
   claim quote(one, cubes, doorways) == quote(other, cubes, doorways)
-
-  prove one.legs[..doorways].map(leg => leg.corridor.floor)
-    == other.legs[..doorways].map(leg => leg.corridor.floor)
 }
 
 // The text's last line says that the cube in this ear has won, by this much.
