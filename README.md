@@ -27,14 +27,44 @@ can also be a named pipe, and then the printout stays on standard output.
 | `-o`, `--out FILE` | Saves to this file, in place of derby.wav. An existing file is replaced. It can also be a named pipe, `/dev/stdout` or `/dev/fd/1`. |
 | `-c`, `--corridors N` | Sets the hotel's size, from 8 to 24. The default is 15. |
 | `-t`, `--tempo N` | Sets the starting beats a minute, from 60 to 200. The default is 140. |
-| `-s`, `--seed N` | Runs the race with this number again, given the same `--corridors`. |
-| `--no-spoilers` | Prints the race's number and size, and not its result. |
+| `-s`, `--seed N` | Runs the race with this number again, given the same `--corridors` and any `--form`. |
+| `--form FLOORS` | Gives the left and the right cube one or two floors each to be best on, as in `tile+stairs,boards`, and prints the chances. |
+| `--no-spoilers` | Prints the race's number and size, with any form and opening chances, and not its result. |
+
+## Betting on form
+Each player picks a different floor, from tile, carpet, boards and stairs:
+
+    out/derby Chip Berg --form boards,stairs --no-spoilers
+
+    Ice Cube Corridor Derby, race 9, 15 corridors, form boards,stairs
+    Left ear:  Chip, best on boards
+    Right ear: Berg, best on stairs
+    Chances:   Chip 62%
+
+This hotel has four corridors of boards and three of stairs, so Chip is the favorite, and a fair bet
+is 62 on Chip against 38 on Berg. With `--corridors 13` it's `evens`.
+
+One cube gains a step going into each corridor. On its own floor a cube always does, and on nobody's
+it's a fair toss. The leader's gain widens a drip to a splash, and a splash to a puddle, which is
+the most. The other cube's gain narrows the lead, or takes a drip for itself. After the last doorway,
+a drip is lost one time in three, a splash one time in six, and a puddle never.
+
+With `--seed 9` in place of `--no-spoilers`, each doorway's line ends with the chances there:
+
+    Cellar Steps (stairs)     Berg by a puddle (Chip 66%)
+
+A leader who has used up its floors can be the outsider. Here Berg has just run the last of the
+stairs, and three of the five corridors that are left are Chip's boards.
+
+A chance is for a listener who knows the rules and has heard the race so far, but can't see the
+order ahead. It's rounded to the nearest percent, and only a certainty is 100%.
 
 ## What to listen for
 - **The introductions.** Each cube clinks a tune made from its name. The first name is the lower
   voice, in your left ear.
 - **The corridors.** Each plays its own bar twice, and the cube that's behind echoes the leader.
-  Tile ticks, carpet thuds, boards knock and stairs tumble, in that order at first.
+  Tile ticks, carpet thuds, boards knock and stairs tumble, in that order at first. On a cube's own
+  floor, its rival plays half as hard.
 - **The doorways.** The leader clinks first and louder, with an extra note on top. Then one cube
   may skid on the spot, and that's how leads are won and lost.
 - **The ice machine.** It rumbles in both ears, and the corridors ahead change order.
@@ -43,15 +73,18 @@ can also be a named pipe, and then the printout stays on standard output.
 
 ## What's proved, and what's tested
 A race is planned, written out as each cube's notes, turned into a list of timed knocks, and then
-mixed into samples. The proofs go as far as that list of knocks, and the printout's first and last
-lines. They cover every run that finishes, and don't rule out a crash.
+mixed into samples. The proofs go as far as that list of knocks, the printout's first and last
+lines, and two rules about the chances. They cover every run that finishes, and don't rule out a
+crash.
 
 ### Proved
 - **The route.** A hotel of a given size always has the same corridors, and both cubes run each one
-  exactly once. The corridors ahead change order at every rumble and at no other time.
+  exactly once. The corridors ahead change order at every rumble and at no other time. Form changes
+  neither the route nor the corridors that rumbles follow.
 - **The rhythms.** In each corridor a cube plays two bars of its rhythm on its floor, with no knock
-  added or missing, and with every accent, light knock and low knock as written. Every rhythm has an
-  accent, and no accent falls on a floor outside a corridor, so none is played a second time.
+  added or missing, and with every accent, light knock and low knock as written, or at half that
+  strength on its rival's floor. Every rhythm has an accent, and no full accent falls on a floor
+  outside a corridor, so none is played a second time at full strength.
 - **The ears.** Each cube's knocks are its notes, one for one, on time and panned to its own ear.
   Each cube clinks as it reaches a doorway, so the leader clinks first.
 - **The rumbles.** The ice machine sounds at every reshuffle and at no other time. Both cubes are
@@ -62,19 +95,32 @@ lines. They cover every run that finishes, and don't rule out a crash.
 - **What you asked for.** The knocks are made with your tempo, and with each name in its own ear.
 - **The melt.** The cubes only shrink, and a note's pitch goes up in proportion. The pulse only
   quickens, and never puts a later beat before an earlier one.
-- **The bet.** The race is made from its number and the hotel's size alone, so names and tempo have
-  no say in it. The first line gives both. A doorway treats the two ears exactly alike.
+- **The bet.** The race is made from its number, the hotel's size and any form alone, so names and
+  tempo have no say in it. The first line gives them all, though how a form is spelled there is only
+  tested. Without form, a doorway treats the two ears exactly alike.
+- **Form.** One cube gains a step going into each corridor, and on a cube's own floor it's that one.
+  The last doorway's margin stands, or else it was less than a puddle and the upset wins by a drip.
+- **The chances give nothing away.** Two races of one size and form, with the same floors and leads
+  up to a doorway, are given the same chances there. Putting them on the right line is only tested.
+- **The rounding.** From the counts of each cube's ways to win, the likelier gets the nearest
+  percent, with halves going up. It's evens at 50%, and 100% only if the other cube has no way.
 - **The sound comes first.** What's handed to the file or the pipe is that race's WAV, and the
   printout comes only after that write has succeeded. With `--out /dev/stdout` or `/dev/fd/1`, a run
   that succeeds writes the WAV to standard output once, and nothing else.
 
 ### Only tested
 - **Mixing the knocks and saving them,** and so that the file sounds as the knocks say.
-  test/transcribe.stet finds the knocks in 20 real WAV files, of every hotel size. From those alone
-  it writes the whole commentary, with the corridors' order, each doorway's leader, the places of
-  the rumbles and the winner, and compares that with the printout. It goes by when the knocks fall,
-  so their strength, pitch and floor are tested on single knocks. test/listen.py finds the bucket's
-  ring and the rumbles by their sound.
+  test/transcribe.stet finds the knocks in 24 real WAV files, of every hotel size, and four of them
+  on form. From those alone it writes the commentary, with the corridors' order, each doorway's
+  leader, the places of the rumbles and the winner, and compares that with the printout. It goes by
+  when the knocks fall, so their strength, pitch and floor are tested on single knocks.
+  test/listen.py finds the bucket's ring and the rumbles by their sound.
+- **That the chances are true.** They're counted in whole numbers. In 21 races of up to 14
+  corridors, they're exactly those of a model that tries every shuffle, and 20,000 real routes fit
+  that model. test/chances.py checks 20 larger races' printouts by another method.
+- **That swapping the cubes' floors swaps their opening chances.** Every size and form is tried.
+- **That the tosses are fair,** and how often there's an upset.
+- **That each cube gets the floors that were typed for it.** All 42 forms read back as they print.
 - **The commentary** above its last line, and the words for the margins.
 - **That a valid command line is accepted,** and a wrong one refused. NOTES.md has the rules for names.
 - **That `--out` picks the file,** and that `--no-spoilers` hides the result.
@@ -87,8 +133,9 @@ lines. They cover every run that finishes, and don't rule out a crash.
 - **How it sounds:** that no two rhythms are alike, that stairs tumble downward, that the leader's
   flourish is the louder and has the extra note, and that a rumble is hundreds of cubes.
 - **That a race's number gives the same race after a change to the program.** 901 races are pinned,
-  by their route and timing. The bytes of the sound aren't, so that it can still be improved.
-- **Fair odds over a whole race.** A race is the mirror image of the one that the other cube starts,
-  and the wins are counted in 2,000 races.
+  and 2,142 more on form, by their route and timing. The bytes of the sound aren't, so that it can
+  still be improved.
+- **Fair odds over a whole race without form.** It's the mirror image of the one that the other cube
+  starts, and the wins are counted in 2,000 races.
 
 That no sample clips is checked on every run.
