@@ -15,6 +15,8 @@
 10. No result is printed until all of the sound has been written.
 11. The chances are true, and give away nothing that I haven't heard yet. Two races of one size and
     form that go alike up to a doorway show the same chances up to there.
+12. The envelope tells the race that this run made, also when I didn't choose its number.
+13. With `--no-spoilers`, nothing on my screen gives the result away.
 
 ## Other rules
 - The corridors "still ahead" are those that neither cube has entered. There is one hotel, so both
@@ -57,3 +59,17 @@
 - A named pipe waits for its player. Sound counts as written once a pipe has taken it, so the result
   can come a few seconds before the player gets to the end.
 - If the printout can't be written, the exit status isn't 0, though the sound is whole.
+- An envelope holds exactly what its race prints without `--envelope` and `--no-spoilers`, so it has
+  `Saved as` and no `Sealed in`. `Sealed in` shows a file's name as `Saved as` does.
+- An envelope is an ordinary file, which is replaced whole or not at all. A link to one is followed.
+  A folder, a pipe, a device or a descriptor's name, such as `/dev/null` or `/dev/fd/3`, is refused
+  with 1. `--envelope -` exits with 2.
+- An envelope is refused with 1 if it's where the sound, standard output or standard error goes,
+  under any name.
+- The sound is written first, then the envelope, and then the printout. If the sound fails, an old
+  envelope is left alone.
+- An envelope that can't be saved exits with 1 and gives no printout. That's found out before any
+  sound is written, where it can be. If it shows only afterward, as when the disk fills up, the new
+  sound stays.
+- Anyone who has the program and a race's number can look up its route and its result. That's fine
+  among friends, so `--no-spoilers` still prints the number.
