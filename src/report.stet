@@ -90,9 +90,12 @@ pub fn commentary(race: Race, cubes: Cubes) -> Text {
 
 // Control characters are escaped as they are in an error message. That includes a tab, which
 // `unquoted_line` leaves alone.
-fn saved_as(out: Str) -> Text { system.unquoted_line("Saved as {out}").replace("\t", `\x09`) }
+fn file_line(label: Str, name: Str) -> Text {
+  system.unquoted_line("{label} {name}").replace("\t", `\x09`)
+}
 
-// All that's printed about a race, once its sound has been saved under the name `out`.
+// All that's printed about a race, once its sound has been saved under the name `out`, and its
+// result under the name `envelope`, if there is one.
 pub fn printout(
   race: Race,
   cubes: Cubes,
@@ -100,16 +103,21 @@ pub fn printout(
   seed: Int,
   out: Str,
   no_spoilers: Bool,
+  envelope: Str? = none,
 ) -> Text {
   claim identifies(result, size, seed, form_clause(race.form))
   claim no_spoilers or announces(result, cubes, race.winner(), race.finish.gap)
 
-  ending = if no_spoilers {
+  ending = if not no_spoilers {
+    commentary(race, cubes)
+  } else if envelope is none {
     "For the result, run this again with --seed {seed} in place of --no-spoilers."
   } else {
-    commentary(race, cubes)
+    "For the result, open the envelope."
   }
 
   odds = if quote(race, cubes, 0) is some(quoted) { "Chances:   {quoted}\n" } else { "" }
-  "{card(cubes, size, seed, race.form)}\n{odds}{saved_as(out)}\n\n{ending}"
+  saved = file_line("Saved as", out)
+  sealed = if envelope is some(name) { "{file_line("Sealed in", name)}\n" } else { "" }
+  "{card(cubes, size, seed, race.form)}\n{odds}{saved}\n{sealed}\n{ending}"
 }

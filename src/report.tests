@@ -24,8 +24,20 @@ test "the last line gives the margin at the bucket" {
     .ends_with("\n\nBerg wins by a splash, in the right ear!")
 }
 
-fn printout_for(out: Str) -> Text {
-  printout(from_seed(8, 1), Cubes("Chip", "Berg"), 8, 1, out, no_spoilers: false)
+test "with no spoilers, the last line points to the envelope" {
+  expect printout(from_seed(8, 1), Cubes("Chip", "Berg"), 8, 1, "bet.wav", true, "bet.txt") == """
+    Ice Cube Corridor Derby, race 1, 8 corridors
+    Left ear:  Chip
+    Right ear: Berg
+    Saved as bet.wav
+    Sealed in bet.txt
+
+    For the result, open the envelope.
+    """
+}
+
+fn printout_for(out: Str, envelope: Str? = none) -> Text {
+  printout(from_seed(8, 1), Cubes("Chip", "Berg"), 8, 1, out, no_spoilers: false, envelope)
 }
 
 // How a message about a missing file shows this character of its name.
@@ -42,6 +54,10 @@ fn check_shown(name: Str) {
   expect actual == printout_for("derby.wav").replace("derby.wav", shown.join(""))
   expect actual.lines().size == printout_for("derby.wav").lines().size
   expect actual.chars.all(char => char == '\n' or not char.is_unsafe_to_print())
+
+  // An envelope adds one line, which shows its name in the same way.
+  expect printout_for("derby.wav", envelope: name)
+    == printout_for("derby.wav").replace("derby.wav", "derby.wav\nSealed in {shown.join("")}")
 }
 
 test "no character in a file's name can add a line or reach the terminal" {
