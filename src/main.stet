@@ -3,6 +3,7 @@ import file_changes
 import io
 import random
 import ./cubes { Cubes }
+import ./envelope
 import ./form { Form }
 import ./hotel
 import ./knock
@@ -25,6 +26,7 @@ data Options {
   seed: Seed?,  // run the race with this number again, given its size and form
   form: Form?,  // the floors that each cube is best on, as in tile+stairs,boards
   no_spoilers: Bool,  // don't print the result, so that you can bet too
+  envelope: cli.File?,  // save the result as this text file, to open afterward
 }
 
 Options is cli.Cli {
@@ -34,7 +36,8 @@ Options is cli.Cli {
   tempo as "-t --tempo",
   corridors as "-c --corridors",
   seed as "-s --seed",
-  form as "--form FLOORS"
+  form as "--form FLOORS",
+  envelope as "--envelope FILE"
 }
 
 // These bytes are the WAV file of the race that was run, in which its winner is heard to win.
@@ -150,7 +153,14 @@ fn main() -> u8 {
   destination = outlet.choose(name, path) catch e { return io.report(1, "derby: {e}") }
   destination.write(path, sound) catch e { return io.report(1, "derby: {e}") }
 
-  printout = report.printout(derby, racers, options.corridors, seed, name, options.no_spoilers)
+  if options.envelope is some(file) {
+    in_full = report.printout(derby, racers, options.corridors, seed, name, no_spoilers: false)
+    envelope.seal(file.path(), "{in_full}\n") catch e { return io.report(1, "derby: {e}") }
+  }
+
+  sealed_in = options.envelope?.text()
+  printout =
+    report.printout(derby, racers, options.corridors, seed, name, options.no_spoilers, sealed_in)
   if destination != :standard_output {
     Console.print(printout)
   } else if Stderr.write("{printout}\n") is :failed(_) {
