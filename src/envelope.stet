@@ -1,17 +1,28 @@
 // The text file that a race's result is saved in, for friends to open afterward.
+import error
 import io
 
-// Fails unless the path leads to an ordinary file, or to nothing yet.
-fn check_place(path: Path) {
+// Fails unless the path leads to an ordinary file that this run has no other use for, or to
+// nothing yet.
+pub fn check(path: Path, sound: Path) {
   match io.stat(path)?.kind {
     none | some(:file) => {}
     some(:folder) => fail io.error(path, :is_folder)
     else => fail io.error(path, :not_file)
   }
+
+  if io.is_same_file(path, sound) {
+    fail error.other("{path}: the sound goes there, so choose another file for --envelope")
+  }
+
+  if io.is_same_file(path, "/dev/stdout") or io.is_same_file(path, "/dev/stderr") {
+    fail error.other("{path}: what's printed goes there, so choose another file for --envelope")
+  }
 }
 
-// Replaces the envelope, whole or not at all.
-pub fn seal(path: Path, result_text: Str) {
-  check_place(path)
+// Replaces the envelope, whole or not at all, once the sound has been written.
+pub fn seal(path: Path, sound: Path, result_text: Str) {
+  // Two names for a new file can only be seen to be one now that the sound has made it.
+  check(path, sound)
   io.save(path, result_text)
 }

@@ -151,11 +151,15 @@ fn main() -> u8 {
   name = options.out?.text() else "derby.wav"
   path: Path = if options.out is some(file) { file.path() } else { "derby.wav" }
   destination = outlet.choose(name, path) catch e { return io.report(1, "derby: {e}") }
+  if options.envelope is some(file) {
+    envelope.check(file.path(), path) catch e { return io.report(1, "derby: {e}") }
+  }
+
   destination.write(path, sound) catch e { return io.report(1, "derby: {e}") }
 
   if options.envelope is some(file) {
     in_full = report.printout(derby, racers, options.corridors, seed, name, no_spoilers: false)
-    envelope.seal(file.path(), "{in_full}\n") catch e { return io.report(1, "derby: {e}") }
+    envelope.seal(file.path(), path, "{in_full}\n") catch e { return io.report(1, "derby: {e}") }
   }
 
   sealed_in = options.envelope?.text()

@@ -1,0 +1,129 @@
+#!/usr/bin/env python3
+"""Tries the built program's --envelope on real links, pipes, devices and redirections."""
+import contextlib
+import os
+import pty
+import subprocess
+import tempfile
+from pathlib import Path
+from subprocess import PIPE
+
+RACE = [os.environ["PROGRAM"], "Chip", "Berg", "-s", "1", "-c", "8", "-t", "200"]
+OLD = b"last week's\n"
+
+
+def run(*options, stdout=PIPE, stderr=PIPE, **settings):
+    return subprocess.run([*RACE, *options], stdout=stdout, stderr=stderr, timeout=60, **settings)
+
+
+def seal(envelope, *options, **settings):
+    return run("--no-spoilers", "--envelope", envelope, *options, **settings)
+
+
+@contextlib.contextmanager
+def empty_folder():
+    home = os.getcwd()
+    with tempfile.TemporaryDirectory(dir=home) as folder:
+        os.chdir(folder)
+        yield
+        os.chdir(home)
+
+
+def is_complaint_about(envelope, printed):
+    return printed.startswith(f'derby: "{envelope}'.encode()) and printed.count(b"\n") == 1
+
+
+def check_refused(envelope, *options, **settings):
+    """The run has to fail with one line that names the envelope, and add no file."""
+    names = sorted(os.listdir())
+    done = seal(envelope, *options, **settings)
+    assert done.returncode == 1 and not done.stdout, done
+    assert is_complaint_about(envelope, done.stderr), done
+    assert sorted(os.listdir()) == names, (envelope, os.listdir())
+
+
+def check_ordinary_files_only():
+    os.mkdir("folder")
+    os.mkfifo("pipe")
+    os.symlink("/dev/null", "link")
+    for envelope in ["folder", ".", "pipe", "link", "/dev/null", "/dev/full", "/dev/stderr"]:
+        check_refused(envelope)
+
+    screen, terminal = pty.openpty()
+    check_refused(os.ttyname(terminal))
+    os.close(screen)
+    os.close(terminal)
+
+
+def names_for_one_file():
+    """Returns pairs of an envelope and an --out that both lead to derby.wav."""
+    os.symlink(".", "here")
+    os.symlink("derby.wav", "link")
+    names = ["derby.wav", "./derby.wav", "here/derby.wav", os.path.abspath("derby.wav"), "link"]
+    return [(name, "derby.wav") for name in names] + [("derby.wav", name) for name in names]
+
+
+def check_apart_from_old_sound():
+    Path("derby.wav").write_bytes(OLD)
+    os.link("derby.wav", "hard-link")
+    check_refused("derby.wav")
+    for envelope, out in [*names_for_one_file(), ("hard-link", "derby.wav")]:
+        check_refused(envelope, "--out", out)
+    assert Path("derby.wav").read_bytes() == OLD
+
+
+def check_apart_from_new_sound():
+    for envelope, out in names_for_one_file():
+        done = seal(envelope, "--out", out)
+        assert (done.returncode, done.stdout) == (1, b""), done
+        assert is_complaint_about(envelope, done.stderr), done
+        assert Path("derby.wav").read_bytes() == SOUND
+        os.remove("derby.wav")
+
+
+def check_apart_from_streams():
+    os.symlink("log", "link")
+    for envelope in ["log", "link", "/dev/stdout", "/dev/fd/1"]:
+        for out in ["derby.wav", "/dev/stdout"]:
+            with open("log", "wb") as log:
+                check_refused(envelope, "--out", out, stdout=log)
+            assert Path("log").read_bytes() == b""
+
+    for envelope in ["log", "link", "/dev/stderr", "/dev/fd/2"]:
+        with open("log", "wb") as log:
+            done = seal(envelope, stderr=log)
+        assert (done.returncode, done.stdout) == (1, b""), done
+        assert is_complaint_about(envelope, Path("log").read_bytes())
+
+
+def check_link_is_followed():
+    os.mkdir("results")
+    os.symlink("results/1.txt", "latest")
+    for _ in ["new", "replaced"]:
+        seal("latest", check=True)
+        assert Path("latest").is_symlink() and Path("results/1.txt").read_bytes() == RESULT
+        Path("results/1.txt").write_bytes(OLD)
+
+
+def check_sound_on_standard_output():
+    longest = ["-c", "24", "-t", "60", "--form", "boards,stairs", "--out", "/dev/stdout"]
+    usual = run(*longest, check=True)
+    done = seal("bet.txt", *longest, check=True)
+    assert done.stdout == usual.stdout
+    assert Path("bet.txt").read_bytes() == usual.stderr
+    card = usual.stderr.partition(b"\n\n")[0]
+    assert done.stderr == card + b"\nSealed in bet.txt\n\nFor the result, open the envelope.\n"
+
+
+RESULT = run(check=True).stdout
+SOUND = Path("derby.wav").read_bytes()
+for check in [
+    check_ordinary_files_only,
+    check_apart_from_old_sound,
+    check_apart_from_new_sound,
+    check_apart_from_streams,
+    check_link_is_followed,
+    check_sound_on_standard_output,
+]:
+    with empty_folder():
+        check()
