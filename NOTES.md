@@ -69,7 +69,7 @@
 - The sound is written first, then the envelope, and then the printout. If the sound fails, an old
   envelope is left alone.
 - An envelope that can't be saved exits with 1 and gives no printout. That's found out before any
-  sound is written, where it can be. If it shows only afterward, as when the disk fills up, the new
-  sound stays.
+  sound is written, where it can be. If it shows only afterward, as when the disk fills up or both
+  were to be the same new file, the new sound stays.
 - Anyone who has the program and a race's number can look up its route and its result. That's fine
   among friends, so `--no-spoilers` still prints the number.

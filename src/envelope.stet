@@ -4,7 +4,7 @@ import io
 
 // Fails unless the path leads to an ordinary file that this run has no other use for, or to
 // nothing yet.
-pub fn check(path: Path, sound: Path) {
+fn check_place(path: Path, sound: Path) {
   match io.stat(path)?.kind {
     none | some(:file) => {}
     some(:folder) => fail io.error(path, :is_folder)
@@ -20,9 +20,22 @@ pub fn check(path: Path, sound: Path) {
   }
 }
 
+type Abandoned {}
+
+// Finds out before the sound is written whether the envelope could be saved, and changes nothing.
+pub fn check(path: Path, sound: Path) {
+  claim io.save_with never returned _
+
+  check_place(path, sound)
+
+  // Starting a save shows a missing or read-only folder. It also refuses a name such as /dev/fd/3,
+  // which looks like an ordinary file, but which `io.save` would overwrite in place.
+  io.save_with(path, _ => { fail Abandoned {} }) catch Abandoned(_) {}
+}
+
 // Replaces the envelope, whole or not at all, once the sound has been written.
 pub fn seal(path: Path, sound: Path, result_text: Str) {
   // Two names for a new file can only be seen to be one now that the sound has made it.
-  check(path, sound)
+  check_place(path, sound)
   io.save(path, result_text)
 }

@@ -95,9 +95,11 @@ fn main() -> u8 {
     io.is_same_file,
     io.stat,
     io.save,
+    io.save_with,
     file_changes.create,
     io.File.add,
   ]
+  claim io.save_with never returned _  // It only tries the envelope's place.
   claim before io.save(_, saved) { is_the_sound(saved) }
   claim before io.File.add(_, piped) { is_the_sound(piped) }
   claim before io.write_stdout(sent) { is_the_sound(sent) }

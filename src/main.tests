@@ -405,16 +405,19 @@ test "the envelope tells this run's race when no number was chosen" with scenari
   })
 }
 
-test "there's no printout if the envelope can't be saved" with scenarios {
+test "if the envelope can't be saved, there's no printout and the old sound is kept"
+    with scenarios {
   (name, reason) =
     each(("missing/result.txt", "no such file or folder"), ("results", "it's a folder"))
 
   with_tool(() => {
     write_file("results/old.txt", "kept\n")
+    write_file("derby.wav", "an older race")
     result = run_command("Chip Berg -s 1 -c 8 --envelope {name}")
     expect result.exit_code == 1 and result.stdout == ""
     expect result.stderr == "derby: \"{name}\": {reason}\n"
     expect read_file("results/old.txt") == "kept\n"
+    expect read_file("derby.wav") == "an older race"
   })
 }
 

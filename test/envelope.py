@@ -3,6 +3,8 @@
 import contextlib
 import os
 import pty
+import resource
+import signal
 import subprocess
 import tempfile
 from pathlib import Path
@@ -30,7 +32,8 @@ def empty_folder():
 
 
 def is_complaint_about(envelope, printed):
-    return printed.startswith(f'derby: "{envelope}'.encode()) and printed.count(b"\n") == 1
+    name = envelope.replace("/./", "/")  # A path is tidied like this in any error.
+    return printed.startswith(f'derby: "{name}'.encode()) and printed.count(b"\n") == 1
 
 
 def check_refused(envelope, *options, **settings):
@@ -96,6 +99,48 @@ def check_apart_from_streams():
         assert is_complaint_about(envelope, Path("log").read_bytes())
 
 
+def check_no_sound_is_sent_in_vain():
+    check_refused("missing/bet.txt", "--out", "/dev/stdout")
+
+
+def check_descriptor_is_left_alone():
+    Path("bet.txt").write_bytes(OLD)
+    with open("bet.txt", "ab") as file:
+        for folder in ["/dev/fd", "/dev/./fd", "/proc/self/fd"]:
+            check_refused(f"{folder}/{file.fileno()}", pass_fds=[file.fileno()])
+    assert Path("bet.txt").read_bytes() == OLD
+
+
+def check_full_disk():
+    def limit_files():
+        signal.signal(signal.SIGXFSZ, signal.SIG_IGN)
+        resource.setrlimit(resource.RLIMIT_FSIZE, (100, 100))
+
+    Path("bet.txt").write_bytes(OLD)
+    check_refused("bet.txt", "--out", "/dev/null", preexec_fn=limit_files)
+    assert Path("bet.txt").read_bytes() == OLD
+
+
+def check_player_that_quits():
+    Path("bet.txt").write_bytes(OLD)
+    command = [*RACE, "--out", "/dev/stdout", "--envelope", "bet.txt"]
+    with subprocess.Popen(command, stdout=PIPE, stderr=PIPE) as derby:
+        assert derby.stdout.read(4) == b"RIFF"
+        assert os.listdir() == ["bet.txt"]
+        derby.stdout.close()
+        assert derby.wait(timeout=60) == 1
+    assert Path("bet.txt").read_bytes() == OLD
+
+
+def check_runs_at_once():
+    races = [["-s", str(seed), "--out", "/dev/null"] for seed in range(6)]
+    results = [run(*race, check=True).stdout for race in races]
+    commands = [[*RACE, *race, "--envelope", "bet.txt"] for race in races]
+    runs = [subprocess.Popen(command, stdout=subprocess.DEVNULL) for command in commands]
+    assert [derby.wait(timeout=60) for derby in runs] == [0] * len(runs)
+    assert Path("bet.txt").read_bytes() in results and os.listdir() == ["bet.txt"]
+
+
 def check_link_is_followed():
     os.mkdir("results")
     os.symlink("results/1.txt", "latest")
@@ -122,6 +167,11 @@ for check in [
     check_apart_from_old_sound,
     check_apart_from_new_sound,
     check_apart_from_streams,
+    check_no_sound_is_sent_in_vain,
+    check_descriptor_is_left_alone,
+    check_full_disk,
+    check_player_that_quits,
+    check_runs_at_once,
     check_link_is_followed,
     check_sound_on_standard_output,
 ]:
