@@ -40,6 +40,8 @@ Options is cli.Cli {
   envelope as "--envelope FILE"
 }
 
+fn Options.sound_name(self) -> Str { @out?.text() else "derby.wav" }
+
 // These bytes are the WAV file of the race that was run, in which its winner is heard to win.
 spec fn is_the_sound(bytes: [u8]) -> Bool {
   any race.from_seed(_, _, _) returned derby {
@@ -48,6 +50,25 @@ spec fn is_the_sound(bytes: [u8]) -> Bool {
         and soundtrack.is_won_in(knocks, derby.winner())
         and bytes == wav.encode(knock.render(knocks))
     }
+  }
+}
+
+// All of the sound has been written.
+spec fn is_sound_written() -> Bool {
+  (any io.save(_, saved) returned _ { is_the_sound(saved) })
+    or io.File.add returned _
+    or io.write_stdout returned _
+}
+
+// These bytes are what the race that was run prints without --envelope and --no-spoilers, from the
+// line that identifies it to the one that names its winner.
+spec fn is_the_result(bytes: [u8], options: Options) -> Bool {
+  any race.from_seed(size, seed, form) returned derby {
+    racers = Cubes(options.left, options.right)
+    usual = report.printout(derby, racers, size, seed, options.sound_name(), no_spoilers: false)
+    bytes == usual.bytes + ['\n']
+      and report.identifies(usual, size, seed, report.form_clause(form))
+      and report.announces(usual, racers, derby.winner(), derby.finish.gap)
   }
 }
 
@@ -90,7 +111,8 @@ fn main() -> u8 {
     }
   }
 
-  // What's written is the sound of that race, and nothing else changes a file.
+  // What's written is the sound of that race and then any envelope, and nothing else changes a
+  // file.
   claim never uses files except [
     io.is_same_file,
     io.stat,
@@ -100,9 +122,29 @@ fn main() -> u8 {
     io.File.add,
   ]
   claim io.save_with never returned _  // It only tries the envelope's place.
-  claim before io.save(_, saved) { is_the_sound(saved) }
+  claim before io.save(place, saved) {
+    if is_sound_written() {
+      any cli.read<Options>(_, _, _, _, _) returned options {
+        options.envelope is some(file) and place == file.path() and is_the_result(saved, options)
+      }
+    } else {
+      is_the_sound(saved)
+    }
+  }
+
   claim before io.File.add(_, piped) { is_the_sound(piped) }
   claim before io.write_stdout(sent) { is_the_sound(sent) }
+
+  // A run that succeeds has saved the envelope that was asked for.
+  claim if result == 0 and cli.report never called {
+    any cli.read<Options>(_, _, _, _, _) returned options {
+      if options.envelope is some(file) {
+        any io.save(place, saved) returned _ {
+          place == file.path() and is_the_result(saved, options)
+        }
+      }
+    }
+  }
 
   // Only a pipe is written bit by bit, so a file is still replaced whole or not at all.
   claim before file_changes.create(opened, _) {
@@ -125,6 +167,10 @@ fn main() -> u8 {
   }
 
   claim before Stderr.write(_) { io.write_stdout returned _ or cli.report called }
+  claim if envelope.check failed _ or envelope.seal failed _ {
+    result == 1 and Console.print never called and Stderr.write never called
+  }
+
   claim if result == 0 and cli.report never called {
     any cli.read<Options>(_, _, _, _, _) returned options {
       any race.from_seed(_, _, _) returned derby {
@@ -150,7 +196,7 @@ fn main() -> u8 {
   derby = race.from_seed(options.corridors, seed, options.form)
   var grain = random.stream(seed, 1)
   sound = wav.encode(knock.render(soundtrack.knocks(derby, racers, options.tempo, edit grain)))
-  name = options.out?.text() else "derby.wav"
+  name = options.sound_name()
   path: Path = if options.out is some(file) { file.path() } else { "derby.wav" }
   destination = outlet.choose(name, path) catch e { return io.report(1, "derby: {e}") }
   if options.envelope is some(file) {
