@@ -109,6 +109,17 @@ test "swapping the cubes' floors swaps their opening chances, for every size and
   }
 }
 
+// --no-spoilers prints the opening chances, so a certainty there would give the result away.
+test "either cube can win at the start, for every size and form" {
+  set_time_limit(120s)
+  size = each(8..=24)
+  for form in sample_forms.all() {
+    if "{swapped(form)}" < "{form}" { continue }  // The test above covers the other of each pair.
+    opening = after(size, form, [], none)
+    expect opening.left.sign() == 1 and opening.right.sign() == 1
+  }
+}
+
 fn odds_of(left: Int, right: Int) -> Odds {
   Chances { left: Integer.from_int(left), right: Integer.from_int(right) }.odds()
 }

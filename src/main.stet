@@ -146,6 +146,11 @@ fn main() -> u8 {
     }
   }
 
+  // There is no printout if the envelope can't be saved.
+  claim if envelope.check failed _ or envelope.seal failed _ {
+    result == 1 and Console.print never called and Stderr.write never called
+  }
+
   // Only a pipe is written bit by bit, so a file is still replaced whole or not at all.
   claim before file_changes.create(opened, _) {
     any io.stat(seen) returned some(stat) { seen == opened and stat.kind == :pipe }
@@ -167,10 +172,6 @@ fn main() -> u8 {
   }
 
   claim before Stderr.write(_) { io.write_stdout returned _ or cli.report called }
-  claim if envelope.check failed _ or envelope.seal failed _ {
-    result == 1 and Console.print never called and Stderr.write never called
-  }
-
   claim if result == 0 and cli.report never called {
     any cli.read<Options>(_, _, _, _, _) returned options {
       any race.from_seed(_, _, _) returned derby {
@@ -183,6 +184,20 @@ fn main() -> u8 {
               derby.winner(),
               derby.finish.gap,
             ))
+      }
+    }
+  }
+
+  // The printout is all that's printed there. So it's what an envelope is said to hold, and with
+  // --no-spoilers it's what `report.hides_the_result` is about.
+  claim if result == 0 and cli.report never called {
+    any cli.read<Options>(_, _, _, _, _) returned options {
+      any race.from_seed(size, seed, _) returned derby {
+        racers = Cubes(options.left, options.right)
+        name = options.sound_name()
+        sealed_in = options.envelope?.text()
+        text = report.printout(derby, racers, size, seed, name, options.no_spoilers, sealed_in)
+        printed() is some(out) and out == text.bytes + ['\n']
       }
     }
   }

@@ -121,3 +121,19 @@ pub fn printout(
   sealed = if envelope is some(name) { "{file_line("Sealed in", name)}\n" } else { "" }
   "{card(cubes, size, seed, race.form)}\n{odds}{saved}\n{sealed}\n{ending}"
 }
+
+// With no spoilers, any two races of one size and form would print the same, however they went.
+pub proof fn hides_the_result(
+  one: Race,
+  other: Race,
+  cubes: Cubes,
+  size: Int,
+  seed: Int,
+  out: Str,
+  envelope: Str?,
+) {
+  require one.form == other.form and one.legs.size == other.legs.size
+
+  claim printout(one, cubes, size, seed, out, no_spoilers: true, envelope)
+    == printout(other, cubes, size, seed, out, no_spoilers: true, envelope)
+}
