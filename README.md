@@ -30,6 +30,31 @@ can also be a named pipe, and then the printout stays on standard output.
 | `-s`, `--seed N` | Runs the race with this number again, given the same `--corridors` and any `--form`. |
 | `--form FLOORS` | Gives the left and the right cube one or two floors each to be best on, as in `tile+stairs,boards`, and prints the chances. |
 | `--no-spoilers` | Prints the race's number and size, with any form and opening chances, and not its result. |
+| `--envelope FILE` | Saves the result as this text file too. An existing file is replaced. |
+
+## Betting with an envelope
+To send friends a race, along with its result to open afterward:
+
+    out/derby Chip Berg --no-spoilers --out bet.wav --envelope bet.txt
+
+    Ice Cube Corridor Derby, race 7, 15 corridors
+    Left ear:  Chip
+    Right ear: Berg
+    Saved as bet.wav
+    Sealed in bet.txt
+
+    For the result, open the envelope.
+
+Send both files, take the bets and listen. Then open bet.txt, which holds what the race prints
+without `--envelope` and `--no-spoilers`, with any form and chances. This one ends:
+
+    Chip wins by a puddle, in the left ear!
+
+An envelope has to be an ordinary file of its own, so not the one that the sound or the printout goes
+to. If it can't be saved, the command exits with 1 and gives no printout.
+
+**Only bet with people you trust.** The envelope is plain text, and anyone who has the program and a
+race's number can look up its route and its result. That's fine among friends.
 
 ## Betting on form
 Each player picks a different floor, from tile, carpet, boards and stairs:
@@ -74,8 +99,8 @@ order ahead. It's rounded to the nearest percent, and only a certainty is 100%.
 ## What's proved, and what's tested
 A race is planned, written out as each cube's notes, turned into a list of timed knocks, and then
 mixed into samples. The proofs go as far as that list of knocks, the printout's first and last
-lines, and two rules about the chances. They cover every run that finishes, and don't rule out a
-crash.
+lines, what's handed to the envelope, and two rules about the chances. They cover every run that
+finishes, and don't rule out a crash.
 
 ### Proved
 - **The route.** A hotel of a given size always has the same corridors, and both cubes run each one
@@ -107,6 +132,11 @@ crash.
 - **The sound comes first.** What's handed to the file or the pipe is that race's WAV, and the
   printout comes only after that write has succeeded. With `--out /dev/stdout` or `/dev/fd/1`, a run
   that succeeds writes the WAV to standard output once, and nothing else.
+- **The envelope.** A run that succeeds has saved, under the name given, just what its own race prints
+  without `--envelope` and `--no-spoilers`, whether or not you chose the number. That's saved only
+  after the sound has been written, and there's no printout if it fails.
+- **No spoilers.** With `--no-spoilers`, the printout would be the same however the race had gone. It
+  does give the race's number and any opening chances. That those are never 100% is only tested.
 
 ### Only tested
 - **Mixing the knocks and saving them,** and so that the file sounds as the knocks say.
@@ -123,7 +153,11 @@ crash.
 - **That each cube gets the floors that were typed for it.** All 42 forms read back as they print.
 - **The commentary** above its last line, and the words for the margins.
 - **That a valid command line is accepted,** and a wrong one refused. NOTES.md has the rules for names.
-- **That `--out` picks the file,** and that `--no-spoilers` hides the result.
+- **That `--out` picks the file,** and that `--no-spoilers` lets nothing slip outside the printout.
+- **That an envelope is an ordinary file, apart from the sound and the screen,** and is replaced whole
+  or not at all. test/envelope.py tries links, pipes, devices, redirections, a write that's cut short
+  and several runs at once.
+- **The `Sealed in` line,** and the last line with `--no-spoilers`.
 - **That a file's name can't add a line to the printout** or send the terminal a control character.
   Every character is tried.
 - **That links and redirections can't put the printout in the sound.** test/streams.py tries the
