@@ -98,9 +98,9 @@ order ahead. It's rounded to the nearest percent, and only a certainty is 100%.
 
 ## What's proved, and what's tested
 A race is planned, written out as each cube's notes, turned into a list of timed knocks, and then
-mixed into samples. The proofs go as far as that list of knocks, the printout's first and last
-lines, what's handed to the envelope, and two rules about the chances. They cover every run that
-finishes, and don't rule out a crash.
+mixed into samples. The proofs about the sound stop at that list of knocks. The others are about
+parts of the printout, and what's saved when. They cover every run that finishes, and don't rule out
+a crash.
 
 ### Proved
 - **The route.** A hotel of a given size always has the same corridors, and both cubes run each one
@@ -108,8 +108,7 @@ finishes, and don't rule out a crash.
   neither the route nor the corridors that rumbles follow.
 - **The rhythms.** In each corridor a cube plays two bars of its rhythm on its floor, with no knock
   added or missing, and with every accent, light knock and low knock as written, or at half that
-  strength on its rival's floor. Every rhythm has an accent, and no full accent falls on a floor
-  outside a corridor, so none is played a second time at full strength.
+  strength on its rival's floor. It plays no rhythm at full strength between corridors.
 - **The ears.** Each cube's knocks are its notes, one for one, on time and panned to its own ear.
   Each cube clinks as it reaches a doorway, so the leader clinks first.
 - **The rumbles.** The ice machine sounds at every reshuffle and at no other time. Both cubes are
@@ -117,24 +116,27 @@ finishes, and don't rule out a crash.
 - **The winner.** The winner rings the bucket at least a tenth of a second before the other cube,
   and over three times as hard. The file is mixed from that race's knocks. Unless you ask for no
   spoilers, the last line printed gives that cube's name and ear.
-- **What you asked for.** The knocks are made with your tempo, and with each name in its own ear.
+- **What you asked for.** Your tempo and each ear's name reach the code that makes the knocks. That
+  the race then starts at that tempo, and that a name picks its cube's tune, is only tested.
 - **The melt.** The cubes only shrink, and a note's pitch goes up in proportion. The pulse only
-  quickens, and never puts a later beat before an earlier one.
+  quickens, and never puts a later beat before an earlier one. That it ends 40% quicker is only
+  tested.
 - **The bet.** The race is made from its number, the hotel's size and any form alone, so names and
   tempo have no say in it. The first line gives them all, though how a form is spelled there is only
   tested. Without form, a doorway treats the two ears exactly alike.
 - **Form.** One cube gains a step going into each corridor, and on a cube's own floor it's that one.
-  The last doorway's margin stands, or else it was less than a puddle and the upset wins by a drip.
+  The leader at the last doorway wins by the same margin, or else loses by a drip. A lead of a
+  puddle there is never lost.
 - **The chances give nothing away.** Two races of one size and form, with the same floors and leads
-  up to a doorway, are given the same chances there. Putting them on the right line is only tested.
-- **The rounding.** From the counts of each cube's ways to win, the likelier gets the nearest
-  percent, with halves going up. It's evens at 50%, and 100% only if the other cube has no way.
+  up to a doorway, are given the same chances there.
+- **The rounding.** The favorite's chance is rounded to the nearest percent, with halves going up.
+  It's evens at 50%, and 100% only if the other cube was found to have no way to win.
 - **The sound comes first.** What's handed to the file or the pipe is that race's WAV, and the
   printout comes only after that write has succeeded. With `--out /dev/stdout` or `/dev/fd/1`, a run
   that succeeds writes the WAV to standard output once, and nothing else.
-- **The envelope.** A run that succeeds has saved, under the name given, just what its own race prints
-  without `--envelope` and `--no-spoilers`, whether or not you chose the number. That's saved only
-  after the sound has been written, and there's no printout if it fails.
+- **The envelope.** A run that succeeds has saved the envelope under the name you gave. It holds just
+  what that race prints without `--envelope` and `--no-spoilers`, whether or not you chose the
+  number. It's saved after the sound, and if it can't be, there's no printout.
 - **No spoilers.** With `--no-spoilers`, the printout would be the same however the race had gone. It
   does give the race's number and any opening chances. That those are never 100% is only tested.
 
@@ -148,6 +150,7 @@ finishes, and don't rule out a crash.
 - **That the chances are true.** They're counted in whole numbers. In 21 races of up to 14
   corridors, they're exactly those of a model that tries every shuffle, and 20,000 real routes fit
   that model. test/chances.py checks 20 larger races' printouts by another method.
+- **That each chance is printed on the right line, beside the right cube's name.**
 - **That swapping the cubes' floors swaps their opening chances.** Every size and form is tried.
 - **That the tosses are fair,** and how often there's an upset.
 - **That each cube gets the floors that were typed for it.** All 42 forms read back as they print.
