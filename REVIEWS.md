@@ -45,3 +45,50 @@ I saw each of these in the built program. None is a clear breach of a rule, but 
 In a scratch copy, `stet prove` still passed with three slips at once: tempos under 140 ignored, one
 tune for every name, and each chance printed beside the wrong cube. Tests caught the first two, and
 stopped there. README.md now says that those three things are only tested.
+
+## 2027-01-07, a second look, at f39c964
+**No bug found.** The three questions above are still open.
+
+### For the owner to decide
+I saw each of these in the built program. The first two could spoil a bet.
+
+1. **A race that's piped to a player prints its winner before the bucket rings.** NOTES.md allows
+   "a few seconds before the player gets to the end", but the file goes on for 5 to 6 s after the
+   finish, so those seconds take in the finish itself. I read `Chip Berg -s 7 --out /dev/stdout` at
+   playing speed, in place of README.md's `aplay`. "Chip wins" was printed at 59.0 s, and Chip rang
+   the bucket at 59.8 s. It came 0.5 to 0.8 s before the ring in all six races that I tried, and a
+   player with a buffer of its own would make it earlier. Through a named pipe, it came 4.8 s or more
+   after the ring. SPEC.md has the result "printed afterward". Should it wait for the ring, or should
+   README.md's example use `--no-spoilers`?
+2. **The WAV's exact size gives the winner away,** to a friend who has seen earlier races with the
+   same options. It takes neither the program nor the race's number, which README.md warns about.
+   With `Chip Berg -c 8 --form tile+boards,carpet+stairs`, the file has 6,714,912 bytes if Chip wins
+   (`-s 2`) and 6,707,276 if Berg does (`-s 0`). 400 such races had no other size. At the default size
+   with no form, the sizes of 200 races picked the winner in 97% of the next 200, and the length in
+   whole seconds picked it in 57%. Is that fine among friends too?
+3. **`IŞIK` can race `Işık`, and `İpek` can race `ipek`.** In Turkish those differ only in case, which
+   NOTES.md rules out, but Unicode's default rules tell them apart. It does little harm, since the
+   last line gives the winner's ear.
+
+### What I tried
+- **The samples.** For 340 races of every size, at tempos from 60 to 200 and half of them on form, I
+  worked out from the printout when each knock was due, and measured the WAV there. Each corridor's
+  second bar came on time, so the tempo and the 40% quickening are right. At all 5,440 doorways the
+  printed leader's flourish was the louder and had the extra note, at the melted pitch. A rival played
+  about half as hard, each rumble filled both ears, and the printed winner rang over three times as hard.
+- **Earlier versions.** In 136 races, the WAV and all but the first line of the printout were byte for
+  byte those of fd3853f, or on form those of b0f9e59. README.md's examples are what the program prints.
+- **Slow players.** The longest race arrived whole at playing speed, after a pause of five minutes, and
+  with the program stopped and resumed. I used standard output, a non-blocking pipe, a named pipe and a
+  pipe on another descriptor. A named pipe also waited five minutes for its player.
+- **Signals.** Of 600 runs that were sent Ctrl-C, TERM, HUP or KILL at a random moment, none left part
+  of a WAV or an envelope under its name, or printed a result too soon. Nine left the new WAV beside
+  the old envelope, which is a third way into the first review's question 1. Nineteen left a hidden
+  `.saving~` file.
+- **Denied permissions,** which the first review couldn't try. With root's right to ignore file modes
+  dropped, I tried read-only, write-only and closed files and folders. Each refusal exited with 1,
+  named the file and kept the old one, and a refused envelope saved no sound. I also tried a deleted
+  working folder and too few descriptors, but no real full disk.
+- **Names and options.** 46 pairs of names, in many scripts or like the printout's own words, and
+  options that were joined, shortened or after `--`. Over all 714 sizes and forms, the best opening
+  chance is 93%, so `--no-spoilers` never prints a certainty.
