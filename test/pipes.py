@@ -11,6 +11,7 @@ from subprocess import DEVNULL, PIPE
 
 RACE = [os.environ["PROGRAM"], "Chip", "Berg", "-s", "1", "-c", "8", "-t", "200"]
 STDOUT_NAMES = ["/dev/stdout", "/dev/fd/1"]
+BYTES_PER_SECOND = 44100 * 4
 
 
 def run(out, *options, stdout=PIPE, stderr=PIPE, **settings):
@@ -34,9 +35,9 @@ def check_standard_output(out, *options):
 
 
 @contextlib.contextmanager
-def playing(out):
+def playing(out, *options):
     """Starts a race, and gives it along with the end of the pipe that a player would read."""
-    with subprocess.Popen([*RACE, "--out", out], stdout=PIPE, stderr=PIPE) as derby:
+    with subprocess.Popen([*RACE, "--out", out, *options], stdout=PIPE, stderr=PIPE) as derby:
         try:
             if out in STDOUT_NAMES:
                 yield derby, derby.stdout
@@ -57,6 +58,16 @@ def check_named_pipe():
         assert derby.communicate(timeout=60) == (printout, b"")
         assert derby.returncode == 0
     assert pathlib.Path("player").is_fifo()
+
+
+def check_winner_is_heard_first():
+    """A player that has got to two seconds after the ring is still waiting for the printout."""
+    ring = 59.8
+    with playing("/dev/stdout", "-s", "7", "-c", "15", "-t", "140") as (derby, player):
+        player.read(44 + round((ring + 2) * BYTES_PER_SECOND))
+        assert select.select([derby.stderr], [], [], 0.5)[0] == [], "it printed too soon"
+        player.read()
+        assert b"Chip wins" in derby.stderr.read()
 
 
 def check_player_that_quits(out, bytes_heard):
@@ -109,6 +120,7 @@ if __name__ == "__main__":
         check_standard_output(out, "--form", "boards,stairs")
     check_standard_output("/dev/stdout", "-c", "24", "-t", "60")  # the longest race
     check_named_pipe()
+    check_winner_is_heard_first()
     for out in [*STDOUT_NAMES, "player"]:
         for bytes_heard in [1, 3_000_000]:
             check_player_that_quits(out, bytes_heard)
