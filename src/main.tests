@@ -1,5 +1,6 @@
 // These tests run the real main on a simulated machine.
 import server/scenarios { read_file, read_file_bytes, run_command, write_file }
+import ./sample_forms
 
 fn with_tool(scene: fn()) { scenarios.run(main, autostart: false, scene) }
 
@@ -434,5 +435,28 @@ test "a dash isn't taken for an envelope, and nothing is saved" with scenarios {
   with_tool(() => {
     expect refusal("Chip Berg -s 1 -c 8 --envelope -").lines()[0].contains("--envelope")
     expect read_file_bytes("derby.wav") is none and read_file_bytes("-") is none
+  })
+}
+
+// Returns the second at which the winner rings the bucket.
+fn ring_of(derby: race.Race, tempo: melt.Tempo) -> F64 {
+  var grain = random.new(0)
+  heard = soundtrack.knocks(derby, Cubes("Chip", "Berg"), tempo, edit grain)
+  heard.filter(knock => knock.surface == :bucket).min_by(knock => knock.at)?.at
+    else panic("the bucket doesn't ring")
+}
+
+// The printout can come as soon as the last byte is in the pipe, which holds up to 1 MiB.
+test "a player is two seconds past the ring before the rest of the sound fits in a pipe"
+    with scenarios {
+  (size, tempo) = each((8, 60), (8, 200), (15, 140), (24, 200))
+  form = each(none, some(sample_forms.named("tile+boards,carpet+stairs")))
+  seed = each(0..3)
+  with_tool(() => {
+    option = if form is some(chosen) { "--form {chosen}" } else { "" }
+    expect run_command("Chip Berg -s {seed} -c {size} -t {tempo} {option}").exit_code == 0
+    sound = read_file_bytes("derby.wav") else panic("nothing was saved")
+    played = F64(sound.size - 44 - (1 << 20)) / 176_400.0
+    expect played >= ring_of(race.from_seed(size, seed, form), tempo) + 2.0
   })
 }

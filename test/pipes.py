@@ -1,6 +1,7 @@
 #!/usr/bin/env python3
 """Sends the built program's sound down pipes, and checks that the printout is kept apart from it."""
 import contextlib
+import fcntl
 import os
 import pathlib
 import resource
@@ -60,14 +61,31 @@ def check_named_pipe():
     assert pathlib.Path("player").is_fifo()
 
 
-def check_winner_is_heard_first():
+def open_pipe(kind):
+    """Returns a new pipe's reading and writing descriptors, and the --out that leads to it."""
+    if kind == "named":
+        reader = os.open("player", os.O_RDONLY | os.O_NONBLOCK)
+        os.set_blocking(reader, True)
+        return reader, os.open("player", os.O_WRONLY), "player"
+    reader, writer = os.pipe()
+    return reader, writer, f"/dev/fd/{writer}" if kind == "descriptor" else kind
+
+
+def check_winner_is_heard_first(kind, capacity):
     """A player that has got to two seconds after the ring is still waiting for the printout."""
-    ring = 59.8
-    with playing("/dev/stdout", "-s", "7", "-c", "15", "-t", "140") as (derby, player):
-        player.read(44 + round((ring + 2) * BYTES_PER_SECOND))
-        assert select.select([derby.stderr], [], [], 0.5)[0] == [], "it printed too soon"
-        player.read()
-        assert b"Chip wins" in derby.stderr.read()
+    race, ring = ["-s", "7", "-c", "15", "-t", "140"], 59.8
+    reader, writer, out = open_pipe(kind)
+    fcntl.fcntl(writer, fcntl.F_SETPIPE_SZ, capacity)
+    stdout = writer if out in STDOUT_NAMES else PIPE
+    command = [*RACE, *race, "--out", out]
+    with subprocess.Popen(command, stdout=stdout, stderr=PIPE, pass_fds=[writer]) as derby:
+        os.close(writer)
+        screen = derby.stdout or derby.stderr
+        with open(reader, "rb") as player:
+            player.read(44 + round((ring + 2) * BYTES_PER_SECOND))
+            assert select.select([screen], [], [], 0.5)[0] == [], f"too soon: {kind}, {capacity}"
+            player.read()
+        assert b"Chip wins" in screen.read()
 
 
 def check_player_that_quits(out, bytes_heard):
@@ -120,7 +138,9 @@ if __name__ == "__main__":
         check_standard_output(out, "--form", "boards,stairs")
     check_standard_output("/dev/stdout", "-c", "24", "-t", "60")  # the longest race
     check_named_pipe()
-    check_winner_is_heard_first()
+    for kind in ["named", "descriptor", *STDOUT_NAMES]:
+        for capacity in [1 << 16, 1 << 20]:  # Linux's usual size, and the most that it lets you set
+            check_winner_is_heard_first(kind, capacity)
     for out in [*STDOUT_NAMES, "player"]:
         for bytes_heard in [1, 3_000_000]:
             check_player_that_quits(out, bytes_heard)
