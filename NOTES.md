@@ -17,6 +17,7 @@
     form that go alike up to a doorway show the same chances up to there.
 12. The envelope tells the race that this run made, also when I didn't choose its number.
 13. With `--no-spoilers`, nothing on my screen gives the result away.
+14. At playing speed, I hear the winner before I read it.
 
 ## Other rules
 - The corridors "still ahead" are those that neither cube has entered. There is one hotel, so both
@@ -56,8 +57,11 @@
   there is refused with 1, such as a link, or derby.wav itself after `> derby.wav`.
 - Those two are refused with 1 if standard error goes to the same place, as it does after `2>&1` or
   when both are on a terminal. The sound and the printout may both go to /dev/null.
-- A named pipe waits for its player. Sound counts as written once a pipe has taken it, so the result
-  can come a few seconds before the player gets to the end.
+- A named pipe waits for its player. Sound counts as written once a pipe has taken it, and the
+  program never waits for the clock.
+- The sound ends in silence, 8.5 s after the winner's ring. That covers a pipe of 1 MiB, which is the
+  most that Linux usually allows, the two seconds before the printout, and half a second that the
+  player has read ahead.
 - If the printout can't be written, the exit status isn't 0, though the sound is whole.
 - An envelope holds exactly what its race prints without `--envelope` and `--no-spoilers`, so it has
   `Saved as` and no `Sealed in`. `Sealed in` shows a file's name as `Saved as` does.

@@ -22,6 +22,10 @@ To send a race straight to a player that reads standard input, such as ALSA's `a
 The player gets the WAV alone. Once it's all written, the printout goes to standard error. `--out`
 can also be a named pipe, and then the printout stays on standard output.
 
+The sound ends with some silence, so at playing speed the printout comes at least two seconds after
+the winner's ring. A player that reads far ahead can still get the result early. To avoid that, use
+`--no-spoilers` with `--envelope`.
+
 | Option | What it does |
 |-|-|
 | `-o`, `--out FILE` | Saves to this file, in place of derby.wav. An existing file is replaced. It can also be a named pipe, `/dev/stdout` or `/dev/fd/1`. |

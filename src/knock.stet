@@ -63,7 +63,7 @@ fn Knock.tones(self) -> List<Tone> {
   tones.filter(tone => tone.level > 0.0 and tone.hertz < highest_hertz)
 }
 
-fn frames_in(seconds: F64) -> Size {
+pub fn frames_in(seconds: F64) -> Size {
   (seconds * F64(frames_per_second)).round().to_int(low: 0, high: 1 << 32)
     else panic("a knock's time is out of range")
 }

@@ -45,10 +45,10 @@ fn Options.sound_name(self) -> Str { @out?.text() else "derby.wav" }
 // These bytes are the WAV file of the race that was run, in which its winner is heard to win.
 spec fn is_the_sound(bytes: [u8]) -> Bool {
   any race.from_seed(_, _, _) returned derby {
-    any soundtrack.knocks(played, _, _, _) returned knocks {
+    any soundtrack.knocks(played, _, tempo, _) returned knocks {
       played == derby
         and soundtrack.is_won_in(knocks, derby.winner())
-        and bytes == wav.encode(knock.render(knocks))
+        and bytes == wav.encode(knock.render(knocks), soundtrack.length(derby, tempo))
     }
   }
 }
@@ -210,7 +210,8 @@ fn main() -> u8 {
   seed = options.seed else Random.below(1_000_000)
   derby = race.from_seed(options.corridors, seed, options.form)
   var grain = random.stream(seed, 1)
-  sound = wav.encode(knock.render(soundtrack.knocks(derby, racers, options.tempo, edit grain)))
+  frames = knock.render(soundtrack.knocks(derby, racers, options.tempo, edit grain))
+  sound = wav.encode(frames, soundtrack.length(derby, options.tempo))
   name = options.sound_name()
   path: Path = if options.out is some(file) { file.path() } else { "derby.wav" }
   destination = outlet.choose(name, path) catch e { return io.report(1, "derby: {e}") }

@@ -76,6 +76,17 @@ fn rumble(start: F64, end: F64, edit rng: random.Rng) -> List<Knock> {
   pour
 }
 
+// The printout comes once a pipe has taken the last byte, and a pipe holds up to 1 MiB, or 5.94 s.
+// This leaves two seconds for the ring to be heard, and half of one for a player's own buffer.
+// Every knock has died away by then.
+const seconds_after_the_ring = 8.5
+
+// How many frames the sound lasts, with the silence at its end.
+pub fn length(race: Race, tempo: Tempo) -> Size {
+  ring = Melt(tempo, score.last_tick(race)).seconds(race.finish.at)
+  knock.frames_in(ring + seconds_after_the_ring)
+}
+
 // The generator only gives the knocks their grain. It has no say in the race.
 pub fn knocks(race: Race, cubes: Cubes, tempo: Tempo, edit rng: random.Rng) -> List<Knock> {
   // Each cube's part is played note for note, in its own ear alone.

@@ -89,3 +89,15 @@ test "each reshuffle is heard as hundreds of cubes, and nothing else sounds like
 
   expect heard.count(knock => knock.surface == :machine) == 400 * starts.size
 }
+
+// The finish is moved up to the start, so that the rest of the race needn't be mixed.
+test "the finish has died away before the sound ends" (size: HotelSize, seed: u32, form: Form?) {
+  derby = race.from_seed(size, seed, form)
+  tempo = each(60, 200)
+  var rng = random.new(seed)
+  ring = Melt(tempo, score.last_tick(derby)).seconds(derby.finish.at)
+  finish = knocks(derby, racers(), tempo, edit rng)
+    .filter(heard => heard.at >= ring)
+    .map(heard => Knock { ..heard, at: heard.at - ring })
+  expect knock.frames_in(ring) + knock.render(finish).size < length(derby, tempo)
+}

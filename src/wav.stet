@@ -25,14 +25,17 @@ fn header(frame_count: Int) -> List<u8> {
   out
 }
 
-// Scales both ears alike, so that the loudest moment just fits and nothing clips.
-pub fn encode(frames: [Frame]) -> List<u8> {
+// Scales both ears alike, so that the loudest moment just fits and nothing clips. Silence follows,
+// until the file has `length` frames.
+pub fn encode(frames: [Frame], length: Size) -> List<u8> {
+  require frames.size <= length
+
   var peak = 0.0
   for frame in frames { peak = max(peak, max(frame.left.abs(), frame.right.abs())) }
   gain = if peak > 0.0 { loudest_sample / peak } else { 0.0 }
 
-  var out = header(frames.size)
-  out.reserve(frames.size * bytes_per_frame)
+  var out = header(length)
+  out.reserve(length * bytes_per_frame)
   for frame in frames {
     for level in [frame.left, frame.right] {
       sample = (level * gain).round().to_int(-32_767, 32_767) else panic("a level isn't finite")
@@ -40,5 +43,6 @@ pub fn encode(frames: [Frame]) -> List<u8> {
     }
   }
 
+  out.grow_by((length - frames.size) * bytes_per_frame, 0)
   out
 }
