@@ -460,3 +460,55 @@ test "a player is two seconds past the ring before the rest of the sound fits in
     expect played >= ring_of(race.from_seed(size, seed, form), tempo) + 2.0
   })
 }
+
+test "two races with different winners have WAVs of one size" with scenarios {
+  race = "Chip Berg -c 8 --form tile+boards,carpet+stairs"
+  with_tool(() => {
+    expect run_command("{race} -s 2").stdout == """
+      Ice Cube Corridor Derby, race 2, 8 corridors, form tile+boards,carpet+stairs
+      Left ear:  Chip, best on tile and boards
+      Right ear: Berg, best on carpet and stairs
+      Chances:   Berg 67%
+      Saved as derby.wav
+
+      Lobby (tile)              Chip by a drip (Berg 67%)
+      West Wing (carpet)        Berg by a drip (Berg 67%)
+      Ballroom (boards)         Chip by a drip (Berg 67%)
+      Fire Escape (stairs)      Berg by a drip (Berg 67%)
+      Kitchen (tile)            Chip by a drip (Berg 67%)
+      East Wing (carpet)        Berg by a drip (Berg 67%)
+        ~ The ice machine rumbles, and the last 2 corridors change order. ~
+      Service Stairs (stairs)   Berg by a splash (Berg 67%)
+      Billiard Room (boards)    Berg by a drip (Berg 67%)
+
+      Chip wins by a drip, in the left ear!
+
+      """
+    if_chip_wins = saved_size()
+    expect run_command("{race} -s 0").stdout == """
+      Ice Cube Corridor Derby, race 0, 8 corridors, form tile+boards,carpet+stairs
+      Left ear:  Chip, best on tile and boards
+      Right ear: Berg, best on carpet and stairs
+      Chances:   Berg 67%
+      Saved as derby.wav
+
+      Kitchen (tile)            Chip by a drip (Berg 67%)
+      West Wing (carpet)        Berg by a drip (Berg 67%)
+      Ballroom (boards)         Chip by a drip (Berg 67%)
+      Service Stairs (stairs)   Berg by a drip (Berg 67%)
+      Lobby (tile)              Chip by a drip (Berg 67%)
+      East Wing (carpet)        Berg by a drip (Berg 67%)
+        ~ The ice machine rumbles, and the last 2 corridors change order. ~
+      Fire Escape (stairs)      Berg by a splash (Berg 67%)
+      Billiard Room (boards)    Berg by a drip (Berg 67%)
+
+      Berg wins by a drip, in the right ear!
+
+      """
+    expect saved_size() == if_chip_wins
+  })
+}
+
+fn saved_size() -> Size {
+  read_file_bytes("derby.wav")?.size else panic("nothing was saved")
+}
