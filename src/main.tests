@@ -512,3 +512,18 @@ test "two races with different winners have WAVs of one size" with scenarios {
 fn saved_size() -> Size {
   read_file_bytes("derby.wav")?.size else panic("nothing was saved")
 }
+
+test "a WAV's size depends on nothing but the hotel's size, the tempo and the form" with scenarios {
+  options = each("-c 8 -t 60", "-c 15", "-c 24 -t 200")
+    + each("", " --form boards,stairs", " --form tile+carpet,boards+stairs")
+
+  with_tool(() => {
+    var sizes = Set<Size>()
+    for seed, names in ["Chip Berg", "Berg Chip", "Glaçon Z", "A B --no-spoilers --envelope e"] {
+      expect run_command("{names} -s {seed} {options}").exit_code == 0
+      sizes.add(saved_size())
+    }
+
+    expect sizes.size == 1
+  })
+}
