@@ -18,6 +18,7 @@
 12. The envelope tells the race that this run made, also when I didn't choose its number.
 13. With `--no-spoilers`, nothing on my screen gives the result away.
 14. At playing speed, I hear the winner before I read it.
+15. A WAV's size tells nothing about how its race goes.
 
 ## Other rules
 - The corridors "still ahead" are those that neither cube has entered. There is one hotel, so both
@@ -59,9 +60,9 @@
   when both are on a terminal. The sound and the printout may both go to /dev/null.
 - A named pipe waits for its player. Sound counts as written once a pipe has taken it, and the
   program never waits for the clock.
-- The sound ends in silence, 8.5 s after the winner's ring. That covers a pipe of 1 MiB, which is the
-  most that Linux usually allows, the two seconds before the printout, and half a second that the
-  player has read ahead.
+- The sound ends in silence, 8.5 s after the latest ring that the hotel's size and the tempo allow,
+  with form or without. That covers a pipe of 1 MiB, which is the most that Linux usually allows, the
+  two seconds before the printout, and half a second that the player has read ahead.
 - If the printout can't be written, the exit status isn't 0, though the sound is whole.
 - An envelope holds exactly what its race prints without `--envelope` and `--no-spoilers`, so it has
   `Saved as` and no `Sealed in`. `Sealed in` shows a file's name as `Saved as` does.

@@ -57,6 +57,10 @@ without `--envelope` and `--no-spoilers`, with any form and chances. This one en
 An envelope has to be an ordinary file of its own, so not the one that the sound or the printout goes
 to. If it can't be saved, the command exits with 1 and gives no printout.
 
+All races of one hotel size, tempo and form have WAVs of exactly the same size, since the quicker
+ones end with more silence. Send the WAV as it is, because the size of a compressed copy can still
+hint at the winner.
+
 **Only bet with people you trust.** The envelope is plain text, and anyone who has the program and a
 race's number can look up its route and its result. That's fine among friends.
 

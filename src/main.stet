@@ -44,11 +44,11 @@ fn Options.sound_name(self) -> Str { @out?.text() else "derby.wav" }
 
 // These bytes are the WAV file of the race that was run, in which its winner is heard to win.
 spec fn is_the_sound(bytes: [u8]) -> Bool {
-  any race.from_seed(_, _, _) returned derby {
+  any race.from_seed(size, _, form) returned derby {
     any soundtrack.knocks(played, _, tempo, _) returned knocks {
       played == derby
         and soundtrack.is_won_in(knocks, derby.winner())
-        and bytes == wav.encode(knock.render(knocks), soundtrack.length(derby, tempo))
+        and bytes == wav.encode(knock.render(knocks), soundtrack.length(size, tempo, form))
     }
   }
 }
@@ -211,7 +211,7 @@ fn main() -> u8 {
   derby = race.from_seed(options.corridors, seed, options.form)
   var grain = random.stream(seed, 1)
   frames = knock.render(soundtrack.knocks(derby, racers, options.tempo, edit grain))
-  sound = wav.encode(frames, soundtrack.length(derby, options.tempo))
+  sound = wav.encode(frames, soundtrack.length(options.corridors, options.tempo, options.form))
   name = options.sound_name()
   path: Path = if options.out is some(file) { file.path() } else { "derby.wav" }
   destination = outlet.choose(name, path) catch e { return io.report(1, "derby: {e}") }

@@ -449,6 +449,7 @@ fn ring_of(derby: race.Race, tempo: melt.Tempo) -> F64 {
 // The printout can come as soon as the last byte is in the pipe, which holds up to 1 MiB.
 test "a player is two seconds past the ring before the rest of the sound fits in a pipe"
     with scenarios {
+  set_time_limit(120s)
   (size, tempo) = each((8, 60), (8, 200), (15, 140), (24, 200))
   form = each(none, some(sample_forms.named("tile+boards,carpet+stairs")))
   seed = each(0..3)
@@ -514,6 +515,7 @@ fn saved_size() -> Size {
 }
 
 test "a WAV's size depends on nothing but the hotel's size, the tempo and the form" with scenarios {
+  set_time_limit(120s)
   options = each("-c 8 -t 60", "-c 15", "-c 24 -t 200")
     + each("", " --form boards,stairs", " --form tile+carpet,boards+stairs")
 

@@ -145,6 +145,21 @@ const starting_tick = bar + bar / 2
 // After the last doorway, the cubes take at least this long to reach the bucket.
 const home_straight_ticks = bar / 2
 
+// The latest tick at which any race in a hotel of this size can be won.
+//
+// Races differ only in the eighths that the lead loses to skids, and to waiting for the other cube
+// before a rumble. On form, that comes to at most one for each doorway and each rumble. Without
+// form, a puddle can be lost at every second doorway, and waited for at every rumble.
+pub fn latest_finish(size: Int, is_on_form: Bool) -> Int {
+  rumbles = max(size - 5, 0) / 3
+  eighths_lost = if is_on_form { size + rumbles } else { (3 * size + 5 * rumbles + 1) / 2 }
+  starting_tick
+    + size * (corridor_ticks + doorway_ticks)
+    + rumbles * rumble_ticks
+    + eighths_lost * eighth
+    + home_straight_ticks
+}
+
 // A leg runs the first of the corridors that were ahead. The rest change order if there's a
 // rumble, and only then.
 spec fn follows(leg: Leg, before: [Corridor]) -> Bool {

@@ -178,3 +178,29 @@ test "a race's number and form give the race that they always have" {
   expect codec.hex(sha256.sha256(text))
     == "a260a73e4ad947cdccc1e816d14978b3b85b05d5979cdb3c526ccd3b8496903f"
 }
+
+// Every way that the cubes could go on from a doorway. Without form, 200 draws find all four.
+fn ways_on(ready: Standing, is_on_form: Bool, is_last: Bool) -> List<Standing> {
+  var rng = random.new(0)
+  if not is_on_form { return List.filled_by(200, _ => jostle(ready, edit rng)) }
+  if not is_last {
+    return Ear.all.map(ear => go_on(ready, after_gain(ready.lead(), ear)))
+  }
+
+  upset = go_on(ready, Lead { leader: ready.leader.other, gap: 1 })
+  if upsets_in_six(ready.gap) > 0 { [ready, upset] } else { [ready] }
+}
+
+test "the slowest way through a hotel ends just at the latest finish" {
+  (size, is_on_form) = (each(8..=24), each(false, true))
+  var standings = Set.of([Standing { leader: :left, at: starting_tick, gap: 1 }])
+  for passed in 1..=size {
+    standings = Set.of(standings.keys().flat_map(entry => {
+      (_, ready) = pass_through(entry, is_rumble_due(passed, size - passed))
+      ways_on(ready, is_on_form, is_last: passed == size)
+    }))
+  }
+
+  expect standings.map(last => last.at + home_straight_ticks).max()
+    == latest_finish(size, is_on_form)
+}

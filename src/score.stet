@@ -173,8 +173,10 @@ fn homecoming(tune: Tune, arrival: Int, is_winner: Bool) -> List<Note> {
   notes
 }
 
-// No note comes later than this.
-pub fn last_tick(race: Race) -> Int { race.finish.at + 2 * bar }
+// No note comes more than this many ticks after the winner's ring.
+pub const ending_ticks = 2 * bar
+
+pub fn last_tick(race: Race) -> Int { race.finish.at + ending_ticks }
 
 // Returns all that one cube plays, in order.
 pub fn part(race: Race, ear: Ear, name: Str) -> List<Note> {

@@ -3,9 +3,11 @@ part soundtrack_terms
 
 import random
 import ./cubes { Cubes }
+import ./form { Form }
+import ./hotel { HotelSize }
 import ./knock { Knock }
 import ./melt { Melt, Tempo, seconds_are_in_range, ticks_stay_apart }
-import ./race { Ear, Leg, Race, rumble_ticks }
+import ./race { Ear, Leg, Race, latest_finish, rumble_ticks }
 import ./score
 
 // The cubes are a fifth apart, so that they can be told apart even on a loudspeaker.
@@ -81,9 +83,11 @@ fn rumble(start: F64, end: F64, edit rng: random.Rng) -> List<Knock> {
 // Every knock has died away by then.
 const seconds_after_the_ring = 8.5
 
-// How many frames the sound lasts, with the silence at its end.
-pub fn length(race: Race, tempo: Tempo) -> Size {
-  ring = Melt(tempo, score.last_tick(race)).seconds(race.finish.at)
+// How many frames the sound lasts, with the silence at its end. Every race takes as long as the
+// slowest one could, since the file's size would otherwise tell how it goes.
+pub fn length(size: HotelSize, tempo: Tempo, form: Form?) -> Size {
+  finish = latest_finish(size, is_on_form: form is not none)
+  ring = Melt(tempo, finish + score.ending_ticks).seconds(finish)
   knock.frames_in(ring + seconds_after_the_ring)
 }
 

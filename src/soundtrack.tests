@@ -1,5 +1,4 @@
-import ./form { Form }
-import ./hotel { HotelSize }
+import ./sample_forms
 
 fn racers() -> Cubes { Cubes("Chip", "Berg") }
 
@@ -99,5 +98,14 @@ test "the finish has died away before the sound ends" (size: HotelSize, seed: u3
   finish = knocks(derby, racers(), tempo, edit rng)
     .filter(heard => heard.at >= ring)
     .map(heard => Knock { ..heard, at: heard.at - ring })
-  expect knock.frames_in(ring) + knock.render(finish).size < length(derby, tempo)
+  expect knock.render(finish).size < knock.frames_in(seconds_after_the_ring)
+}
+
+// No race of eight corridors is slower than these, which are the first to take that long.
+test "the sound lasts until 8.5 s after the ring of the slowest race" (tempo: Tempo) {
+  for (seed, form) in [(60_409, none), (58, some(sample_forms.named("boards,stairs")))] {
+    slowest = race.from_seed(8, seed, form)
+    ring = Melt(tempo, score.last_tick(slowest)).seconds(slowest.finish.at)
+    expect (F64(length(8, tempo, form)) / 44_100.0 - ring - 8.5).abs() < 0.001
+  }
 }

@@ -27,6 +27,11 @@ def dot(a, b):
     return sum(x * y for x, y in zip(a, b))
 
 
+def end_of_sound(ears):
+    """Returns the frame at which the closing silence starts."""
+    return max(len(samples.tobytes().rstrip(b"\0")) // 2 for samples in ears.values())
+
+
 def bucket_ring(samples, hertz):
     """Returns the time and strength of the strongest tone at this pitch that lasts for 0.25 s."""
     block = RATE // 100
@@ -57,7 +62,8 @@ def check(seed, corridors=15, tempo=140, form=None):
     if form:
         options += ("--form", form)
     lines, ears = race(*options)
-    rings = sorted((*bucket_ring(ears[ear], BUCKET_HERTZ[ear]), ear) for ear in ears)
+    end = end_of_sound(ears)
+    rings = sorted((*bucket_ring(ears[ear][:end], BUCKET_HERTZ[ear]), ear) for ear in ears)
     (first_time, first_strength, winner), (second_time, second_strength, _) = rings
     assert lines[-1].startswith(f"{NAMES[winner]} wins"), (options, rings, lines[-1])
     assert lines[-1].endswith(f"in the {winner} ear!"), (options, rings, lines[-1])
