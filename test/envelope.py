@@ -12,6 +12,7 @@ from subprocess import PIPE
 
 RACE = [os.environ["PROGRAM"], "Chip", "Berg", "-s", "1", "-c", "8", "-t", "200"]
 OLD = b"last week's\n"
+WARNING = b"The sound is new, but its envelope wasn't saved. Don't send an old one with it."
 
 
 def run(*options, stdout=PIPE, stderr=PIPE, **settings):
@@ -111,11 +112,20 @@ def check_descriptor_is_left_alone():
     assert Path("bet.txt").read_bytes() == OLD
 
 
-def check_full_disk():
-    def limit_files():
-        signal.signal(signal.SIGXFSZ, signal.SIG_IGN)
-        resource.setrlimit(resource.RLIMIT_FSIZE, (100, 100))
+def limit_files():
+    signal.signal(signal.SIGXFSZ, signal.SIG_IGN)
+    resource.setrlimit(resource.RLIMIT_FSIZE, (100, 100))
 
+
+def check_stale_envelope():
+    seal("bet.txt", check=True)
+    done = seal("bet.txt", "-s", "2", "--out", "/dev/stdout", preexec_fn=limit_files)
+    assert done.returncode == 1 and done.stdout.startswith(b"RIFF"), done.stderr
+    assert done.stderr.splitlines() == [b'derby: "bet.txt": it\'s too large', WARNING], done.stderr
+    assert Path("bet.txt").read_bytes() == RESULT
+
+
+def check_full_disk():
     Path("bet.txt").write_bytes(OLD)
     check_refused("bet.txt", "--out", "/dev/null", preexec_fn=limit_files)
     assert Path("bet.txt").read_bytes() == OLD
@@ -169,6 +179,7 @@ for check in [
     check_apart_from_streams,
     check_no_sound_is_sent_in_vain,
     check_descriptor_is_left_alone,
+    check_stale_envelope,
     check_full_disk,
     check_player_that_quits,
     check_runs_at_once,
