@@ -529,3 +529,27 @@ test "a WAV's size depends on nothing but the hotel's size, the tempo and the fo
     expect sizes.size == 1
   })
 }
+
+const stale_warning =
+  "The sound is new, but its envelope wasn't saved. Don't send an old one with it."
+
+// Runs race 2 over the files of an older one, on a disk that fails after this many syncs. The sound
+// takes two, and then the envelope takes two more.
+fn run_on_failing_disk(syncs: Int) -> scenarios.CommandResult {
+  write_file("bet.wav", "an older race")
+  write_file("bet.txt", "an older result")
+  scenarios.set_disk_fault(:error_after(syncs), optional: true, checks_next_run: false)
+  run_command("Chip Berg -s 2 -c 8 -t 200 -o bet.wav --envelope bet.txt")
+}
+
+test "wherever the disk fails, there's a warning just if the envelope is lost after the sound"
+    with scenarios {
+  syncs = each(0..=4)
+  with_tool(() => {
+    result = run_on_failing_disk(syncs)
+    errors = result.stderr.lines()
+    expect (result.exit_code == 0) == (syncs == 4)
+    expect result.stderr.starts_with(`derby: "bet.txt"`) == (syncs is 2 | 3)
+    expect errors.find(stale_warning) == if syncs is 2 | 3 { some(1) } else { none }
+  })
+}

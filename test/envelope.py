@@ -32,17 +32,20 @@ def empty_folder():
         os.chdir(home)
 
 
-def is_complaint_about(envelope, printed):
+def is_complaint_about(envelope, printed, is_after_sound=False):
+    """One line has to name the envelope. A warning follows only if the sound has been written."""
     name = envelope.replace("/./", "/")  # A path is tidied like this in any error.
-    return printed.startswith(f'derby: "{name}'.encode()) and printed.count(b"\n") == 1
+    first, *rest = printed.splitlines(keepends=True)
+    ending = WARNING + b"\n" if is_after_sound else b""
+    return first.startswith(f'derby: "{name}'.encode()) and b"".join(rest) == ending
 
 
-def check_refused(envelope, *options, **settings):
-    """The run has to fail with one line that names the envelope, and add no file."""
+def check_refused(envelope, *options, is_after_sound=False, **settings):
+    """The run has to fail with a complaint about the envelope, and add no file."""
     names = sorted(os.listdir())
     done = seal(envelope, *options, **settings)
     assert done.returncode == 1 and not done.stdout, done
-    assert is_complaint_about(envelope, done.stderr), done
+    assert is_complaint_about(envelope, done.stderr, is_after_sound), done
     assert sorted(os.listdir()) == names, (envelope, os.listdir())
 
 
@@ -80,7 +83,7 @@ def check_apart_from_new_sound():
     for envelope, out in names_for_one_file():
         done = seal(envelope, "--out", out)
         assert (done.returncode, done.stdout) == (1, b""), done
-        assert is_complaint_about(envelope, done.stderr), done
+        assert is_complaint_about(envelope, done.stderr, is_after_sound=True), done
         assert Path("derby.wav").read_bytes() == SOUND
         os.remove("derby.wav")
 
@@ -127,7 +130,7 @@ def check_stale_envelope():
 
 def check_full_disk():
     Path("bet.txt").write_bytes(OLD)
-    check_refused("bet.txt", "--out", "/dev/null", preexec_fn=limit_files)
+    check_refused("bet.txt", "--out", "/dev/null", is_after_sound=True, preexec_fn=limit_files)
     assert Path("bet.txt").read_bytes() == OLD
 
 
