@@ -75,6 +75,7 @@
   envelope is left alone.
 - An envelope that can't be saved exits with 1 and gives no printout. That's found out before any
   sound is written, where it can be. If it shows only afterward, as when the disk fills up or both
-  were to be the same new file, the new sound stays.
+  were to be the same new file, the new sound stays. The error then warns of an old envelope, even
+  if there's none, and wherever the sound went.
 - Anyone who has the program and a race's number can look up its route and its result. That's fine
   among friends, so `--no-spoilers` still prints the number.

@@ -55,7 +55,13 @@ without `--envelope` and `--no-spoilers`, with any form and chances. This one en
     Chip wins by a puddle, in the left ear!
 
 An envelope has to be an ordinary file of its own, so not the one that the sound or the printout goes
-to. If it can't be saved, the command exits with 1 and gives no printout.
+to. If it can't be saved, the command exits with 1 and gives no printout. If the sound has been
+written by then, the error's second line warns you:
+
+    The sound is new, but its envelope wasn't saved. Don't send an old one with it.
+
+A run that's interrupted, or two runs that save to the same names at once, can leave a mismatched
+pair with no warning.
 
 All races of one hotel size, tempo and form have WAVs of exactly the same size, since the quicker
 ones end with more silence. Send the WAV as it is, because the size of a compressed copy can still

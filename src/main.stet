@@ -223,7 +223,10 @@ fn main() -> u8 {
 
   if options.envelope is some(file) {
     in_full = report.printout(derby, racers, options.corridors, seed, name, no_spoilers: false)
-    envelope.seal(file.path(), path, "{in_full}\n") catch e { return io.report(1, "derby: {e}") }
+    envelope.seal(file.path(), path, "{in_full}\n") catch e {
+      Log.line("derby: {e}")
+      return io.report(1, envelope.stale_warning)
+    }
   }
 
   sealed_in = options.envelope?.text()
