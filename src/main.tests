@@ -553,3 +553,31 @@ test "wherever the disk fails, there's a warning just if the envelope is lost af
     expect errors.find(stale_warning) == if syncs is 2 | 3 { some(1) } else { none }
   })
 }
+
+test "an error from saving ends with the race that was lost" with scenarios {
+  shared_name = "the sound goes there, so choose another file for --envelope\n{stale_warning}"
+  (options, complaint, lost) = each(
+    ("-s 1 -o bet --envelope ./bet", `"./bet": ` + shared_name, "1, 8 corridors"),
+    (
+      "-s 424242 --no-spoilers -o bet --envelope bet",
+      `"bet": ` + shared_name,
+      "424242, 8 corridors",
+    ),
+    (
+      "-s 5 --form stairs,boards+tile -o bet --envelope bet",
+      `"bet": ` + shared_name,
+      "5, 8 corridors, form stairs,tile+boards",
+    ),
+    (
+      "-s 31337 -o missing/derby.wav",
+      `"missing/derby.wav": no such file or folder`,
+      "31337, 8 corridors",
+    ),
+  )
+
+  with_tool(() => {
+    result = run_command("Chip Berg -c 8 {options}")
+    expect result.exit_code == 1 and result.stdout == ""
+    expect result.stderr == "derby: {complaint}\nThat was race {lost}.\n"
+  })
+}

@@ -99,6 +99,17 @@ def check_player_that_quits(out, bytes_heard):
         assert is_one_complaint(printed), printed
 
 
+def check_race_is_not_lost():
+    with playing("/dev/stdout", "-s", "7", "-c", "15", "--form", "boards,stairs") as (derby, player):
+        player.read(1_000_000)
+        player.close()
+        assert derby.wait(timeout=60) == 1
+        assert derby.stderr.read().splitlines() == [
+            b'derby: "standard output": it\'s closed',
+            b"That was race 7, 15 corridors, form boards,stairs.",
+        ]
+
+
 def is_one_complaint(printed):
     return printed.startswith(b"derby: ") and printed.count(b"\n") == 1
 
@@ -144,6 +155,7 @@ if __name__ == "__main__":
     for out in [*STDOUT_NAMES, "player"]:
         for bytes_heard in [1, 3_000_000]:
             check_player_that_quits(out, bytes_heard)
+    check_race_is_not_lost()
     check_full_disk()
     check_lost_printout()
     check_discarded()
