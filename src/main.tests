@@ -533,20 +533,20 @@ test "a WAV's size depends on nothing but the hotel's size, the tempo and the fo
 const stale_warning =
   "The sound is new, but its envelope wasn't saved. Don't send an old one with it."
 
-// Runs race 2 over the files of an older one, on a disk that fails after this many syncs. The sound
+// Runs a race over the files of an older one, on a disk that fails after this many syncs. The sound
 // takes two, and then the envelope takes two more.
-fn run_on_failing_disk(syncs: Int) -> scenarios.CommandResult {
+fn run_on_failing_disk(syncs: Int, race: Str) -> scenarios.CommandResult {
   write_file("bet.wav", "an older race")
   write_file("bet.txt", "an older result")
   scenarios.set_disk_fault(:error_after(syncs), optional: true, checks_next_run: false)
-  run_command("Chip Berg -s 2 -c 8 -t 200 -o bet.wav --envelope bet.txt")
+  run_command("Chip Berg -c 8 -t 200 {race} -o bet.wav --envelope bet.txt")
 }
 
 test "wherever the disk fails, there's a warning just if the envelope is lost after the sound"
     with scenarios {
   syncs = each(0..=4)
   with_tool(() => {
-    result = run_on_failing_disk(syncs)
+    result = run_on_failing_disk(syncs, "-s 2")
     errors = result.stderr.lines()
     expect (result.exit_code == 0) == (syncs == 4)
     expect result.stderr.starts_with(`derby: "bet.txt"`) == (syncs is 2 | 3)
@@ -579,5 +579,34 @@ test "an error from saving ends with the race that was lost" with scenarios {
     result = run_command("Chip Berg -c 8 {options}")
     expect result.exit_code == 1 and result.stdout == ""
     expect result.stderr == "derby: {complaint}\nThat was race {lost}.\n"
+  })
+}
+
+test "wherever the disk fails, the error's last line is enough to run that race again"
+    with scenarios {
+  (syncs, form) = (each(0..4), each("", "--form stairs+tile,boards"))
+  with_tool(() => {
+    result = run_on_failing_disk(syncs, form)
+    expect result.exit_code == 1 and result.stdout == ""
+    saved = read_file_bytes("bet.wav")
+    lost = result.stderr.lines().last()?.strip_prefix("That was ")?.strip_suffix(".")
+      else panic("the error doesn't give the race")
+
+    scenarios.set_disk_fault(:ok)
+    seed = lost.cut(',').0.trim_prefix("race ")
+    again = run_command("Chip Berg -c 8 -t 200 -s {seed} {form}")
+    expect again.stdout.lines()[0] == "Ice Cube Corridor Derby, {lost}"
+    expect syncs == 0 or read_file_bytes("derby.wav") == saved
+  })
+}
+
+test "any name that the sound can't be saved under gives the race" with scenarios {
+  name = each("folder", "folder/old.txt/bet.wav", "x".repeat(256), "x/".repeat(3000))
+  with_tool(() => {
+    write_file("folder/old.txt", "kept\n")
+    result = run_command("Chip Berg -s 1 -c 8 -t 200 -o {name}")
+    expect result.exit_code == 1 and result.stdout == ""
+    expect result.stderr.starts_with("derby: ")
+    expect result.stderr.cut('\n').1 == "That was race 1, 8 corridors.\n"
   })
 }

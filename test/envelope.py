@@ -33,10 +33,10 @@ def empty_folder():
 
 
 def is_complaint_about(envelope, printed, is_after_sound=False):
-    """One line has to name the envelope. A warning follows only if the sound has been written."""
+    """One line has to name the envelope. More follow only if the sound has been written."""
     name = envelope.replace("/./", "/")  # A path is tidied like this in any error.
     first, *rest = printed.splitlines(keepends=True)
-    ending = WARNING + b"\n" if is_after_sound else b""
+    ending = WARNING + b"\nThat was race 1, 8 corridors.\n" if is_after_sound else b""
     return first.startswith(f'derby: "{name}'.encode()) and b"".join(rest) == ending
 
 
@@ -124,7 +124,11 @@ def check_stale_envelope():
     seal("bet.txt", check=True)
     done = seal("bet.txt", "-s", "2", "--out", "/dev/stdout", preexec_fn=limit_files)
     assert done.returncode == 1 and done.stdout.startswith(b"RIFF"), done.stderr
-    assert done.stderr.splitlines() == [b'derby: "bet.txt": it\'s too large', WARNING], done.stderr
+    assert done.stderr.splitlines() == [
+        b'derby: "bet.txt": it\'s too large',
+        WARNING,
+        b"That was race 2, 8 corridors.",
+    ], done.stderr
     assert Path("bet.txt").read_bytes() == RESULT
 
 

@@ -111,7 +111,9 @@ def check_race_is_not_lost():
 
 
 def is_one_complaint(printed):
-    return printed.startswith(b"derby: ") and printed.count(b"\n") == 1
+    """One line has to say what went wrong, and one more which race it was."""
+    first, _, rest = printed.partition(b"\n")
+    return first.startswith(b"derby: ") and rest == b"That was race 1, 8 corridors.\n"
 
 
 def check_full_disk():
