@@ -54,6 +54,9 @@
 - The sound is 16-bit stereo at 44,100 Hz, and peaks 1 dB below full scale.
 - A wrong command line exits with 2, and that includes `--out -`. If the sound can't all be written,
   it exits with 1 and prints no result. An ordinary file is replaced whole or not at all.
+- An error ends with `That was race …` whenever the system fails the sound, even if none was written,
+  as for a missing folder. The program's own refusals of `--out`, and an envelope that's refused
+  before the sound, are one line without it.
 - Only `/dev/stdout` and `/dev/fd/1` send the sound to standard output. Any other name that leads
   there is refused with 1, such as a link, or derby.wav itself after `> derby.wav`.
 - Those two are refused with 1 if standard error goes to the same place, as it does after `2>&1` or

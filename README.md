@@ -15,6 +15,11 @@ The first line says which race it was, so `--seed 7 --corridors 15` runs this on
 
     Ice Cube Corridor Derby, race 7, 15 corridors
 
+If the sound can't be saved or sent, or its envelope fails after it, there's no printout. The error
+then ends with the race, so that you can still run it again:
+
+    That was race 7, 15 corridors, form boards,stairs.
+
 To send a race straight to a player that reads standard input, such as ALSA's `aplay`:
 
     out/derby Chip Berg --out /dev/stdout | aplay

@@ -214,18 +214,29 @@ fn main() -> u8 {
   sound = wav.encode(frames, soundtrack.length(options.corridors, options.tempo, options.form))
   name = options.sound_name()
   path: Path = if options.out is some(file) { file.path() } else { "derby.wav" }
-  destination = outlet.choose(name, path) catch e { return io.report(1, "derby: {e}") }
+  lost_race = report.lost_race(options.corridors, seed, options.form)
+  destination = outlet.choose(name, path) catch e {
+    Log.line("derby: {e}")
+
+    // A path that can't even be looked at is a failed save. Anything else is a refusal.
+    return if e is io.Error(_) { io.report(1, lost_race) } else { 1 }
+  }
+
   if options.envelope is some(file) {
     envelope.check(file.path(), path) catch e { return io.report(1, "derby: {e}") }
   }
 
-  destination.write(path, sound) catch e { return io.report(1, "derby: {e}") }
+  destination.write(path, sound) catch e {
+    Log.line("derby: {e}")
+    return io.report(1, lost_race)
+  }
 
   if options.envelope is some(file) {
     in_full = report.printout(derby, racers, options.corridors, seed, name, no_spoilers: false)
     envelope.seal(file.path(), path, "{in_full}\n") catch e {
       Log.line("derby: {e}")
-      return io.report(1, envelope.stale_warning)
+      Log.line(envelope.stale_warning)
+      return io.report(1, lost_race)
     }
   }
 

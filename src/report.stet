@@ -21,6 +21,16 @@ pub spec fn identifies(text: [u8], size: Int, seed: Int, clause: Str) -> Bool {
   text.starts_with("Ice Cube Corridor Derby, race {seed}, {size} corridors{clause}\n")
 }
 
+// All that's needed to run a race again.
+fn title(size: Int, seed: Int, form: Form?) -> Text {
+  "race {seed}, {size} corridors{form_clause(form)}"
+}
+
+// The last line of an error that has cost a race its printout.
+pub fn lost_race(size: Int, seed: Int, form: Form?) -> LogLine {
+  system.unquoted_line("That was {title(size, seed, form)}.")
+}
+
 fn racer(cubes: Cubes, ear: Ear, form: Form?) -> Text {
   chosen = form else return cubes.name(ear)
   "{cubes.name(ear)}, best on {chosen.floor_names(ear, " and ")}"
@@ -31,7 +41,7 @@ fn card(cubes: Cubes, size: Int, seed: Int, form: Form?) -> Text {
   claim identifies(result, size, seed, form_clause(form))
 
   """
-    Ice Cube Corridor Derby, race {seed}, {size} corridors{form_clause(form)}
+    Ice Cube Corridor Derby, {title(size, seed, form)}
     Left ear:  {racer(cubes, :left, form)}
     Right ear: {racer(cubes, :right, form)}
     """
