@@ -1,5 +1,8 @@
 #!/usr/bin/env python3
-"""Gives the built program's --out the name of a descriptor that leads to an ordinary file."""
+"""Gives the built program's --out every kind of name that leads to an ordinary file.
+
+A descriptor's name has to be refused, and no name may get the file overwritten in place.
+"""
 import os
 import subprocess
 from pathlib import Path
@@ -16,7 +19,7 @@ def run(arguments, is_cut_short=False):
     return subprocess.run(["bash", "-c", command], capture_output=True, timeout=60)
 
 
-def check_refused(out, redirection, is_cut_short=False):
+def check_refused(out, redirection, is_cut_short):
     done = run(f"--out {out} --envelope bet.txt {redirection}", is_cut_short)
     assert Path("s.wav").read_bytes() == OLD, f"{out} left {os.path.getsize('s.wav')} bytes"
     assert Path("bet.txt").read_bytes() == OLD, out
@@ -24,5 +27,53 @@ def check_refused(out, redirection, is_cut_short=False):
     assert f'derby: "{out}"'.encode() in done.stderr, done
 
 
-check_refused("/dev/fd/3", "3>>s.wav", is_cut_short=True)
-check_refused("/dev/stdin", "<s.wav")
+def check_whole_or_not_at_all(out, redirection, is_cut_short):
+    """The old file is never written to. Its name gets a whole new one just if the run succeeds."""
+    Path("s.wav").touch()
+    with open("s.wav", "rb") as old_file:
+        done = run(f"--out {out} {redirection}", is_cut_short)
+        assert old_file.read() == OLD, f"{out} was overwritten in place"
+    assert Path("s.wav").read_bytes() == {0: SOUND, 1: OLD}[done.returncode], done
+
+
+def check_standard_error(out):
+    """The complaint is all that's added to the file."""
+    assert run(f"--out {out} 2>>s.wav").returncode == 1
+    kept, complaint = Path("s.wav").read_bytes().splitlines(keepends=True)
+    assert kept == OLD and complaint.startswith(f'derby: "{out}"'.encode())
+
+
+def check_works(arguments):
+    done = run(arguments)
+    assert done.returncode == 0 and Path("s.wav").read_bytes() == SOUND, done
+
+
+run("--out s.wav")
+SOUND = Path("s.wav").read_bytes()
+os.symlink("/dev/fd", "folder-link")
+os.symlink("/dev/fd/3", "link")
+os.symlink("link", "link-to-link")
+os.symlink("s.wav", "plain-link")
+
+for is_cut_short in [False, True]:
+    for folder in ["/dev/fd", "/dev/./fd", "//dev//fd", "/dev/shm/../fd", "/proc/self/fd"]:
+        for redirection in ["3>>s.wav", "3<s.wav", "3<>s.wav"]:
+            check_refused(f"{folder}/3", redirection, is_cut_short)
+    for out in ["folder-link/3", "link", "link-to-link"]:
+        check_refused(out, "3>>s.wav", is_cut_short)
+    for out in ["/dev/stdin", "/dev/fd/0", "/dev/fd/42"]:
+        check_refused(out, "<s.wav 42<s.wav", is_cut_short)
+
+    # These lead to the file through its own name, in a folder that may be a descriptor.
+    here = os.getcwd()
+    for folder in [".", f"/dev/..{here}", "/dev/fd/4", "folder-link/4", "/proc/self/cwd"]:
+        for name in ["s.wav", "plain-link"]:
+            check_whole_or_not_at_all(f"{folder}/{name}", "4<.", is_cut_short)
+
+for out in ["/dev/stderr", "/dev/fd/2"]:
+    check_standard_error(out)
+
+check_works("--out /dev/stdout >s.wav")
+check_works("--out /dev/fd/1 >s.wav")
+check_works("--out >(cat >s.wav)")
+check_works("--out s.wav 3<s.wav")  # Having the file open is no reason to refuse its own name.
