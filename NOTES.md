@@ -19,6 +19,7 @@
 13. With `--no-spoilers`, nothing on my screen gives the result away.
 14. At playing speed, I hear the winner before I read it.
 15. A WAV's size tells nothing about how its race goes.
+16. An ordinary file is replaced whole or not at all, unless I've sent standard output there myself.
 
 ## Other rules
 - The corridors "still ahead" are those that neither cube has entered. There is one hotel, so both
@@ -53,14 +54,16 @@
   UTF-8. The file is saved under the name as given.
 - The sound is 16-bit stereo at 44,100 Hz, and peaks 1 dB below full scale.
 - A wrong command line exits with 2, and that includes `--out -`. If the sound can't all be written,
-  it exits with 1 and prints no result. An ordinary file is replaced whole or not at all.
-- An error ends with `That was race …` whenever the system fails the sound, even if none was written,
-  as for a missing folder. The program's own refusals of `--out`, and an envelope that's refused
-  before the sound, are one line without it.
+  it exits with 1 and prints no result.
+- An error about the sound ends with `That was race …` even if none was written, as for a missing
+  folder or a descriptor's name. Two kinds of refusal are one line without it: an `--out` that the
+  printout would go to as well, and an envelope that's refused before the sound.
 - Only `/dev/stdout` and `/dev/fd/1` send the sound to standard output. Any other name that leads
   there is refused with 1, such as a link, or derby.wav itself after `> derby.wav`.
 - Those two are refused with 1 if standard error goes to the same place, as it does after `2>&1` or
   when both are on a terminal. The sound and the printout may both go to /dev/null.
+- `--out` also refuses an existing file that's named through a folder's descriptor, as in
+  `/dev/fd/4/bet.wav`, or that's in /dev outside /dev/shm, since it would be overwritten in place.
 - A named pipe waits for its player. Sound counts as written once a pipe has taken it, and the
   program never waits for the clock.
 - The sound ends in silence, 8.5 s after the latest ring that the hotel's size and the tempo allow,

@@ -25,7 +25,10 @@ To send a race straight to a player that reads standard input, such as ALSA's `a
     out/derby Chip Berg --out /dev/stdout | aplay
 
 The player gets the WAV alone. Once it's all written, the printout goes to standard error. `--out`
-can also be a named pipe, and then the printout stays on standard output.
+can also be a named pipe, and then the printout stays on standard output. So can a pipe on any
+descriptor, as in `--out >(aplay)`. A descriptor's name that leads to an ordinary file, such as
+`/dev/fd/3` or `/dev/stdin`, is refused with 1, since a failed save would destroy that file.
+`/dev/stdout` and `/dev/fd/1` go wherever you've sent standard output.
 
 The sound ends with some silence, so at playing speed the printout comes at least two seconds after
 the winner's ring. A player that reads far ahead can still get the result early. To avoid that, use

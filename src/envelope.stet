@@ -1,6 +1,7 @@
 // The text file that a race's result is saved in, for friends to open afterward.
 import error
 import io
+import ./replacing
 
 // Fails unless the path leads to an ordinary file that this run has no other use for, or to
 // nothing yet.
@@ -20,17 +21,12 @@ fn check_place(path: Path, sound: Path) {
   }
 }
 
-type Abandoned {}
-
 // Finds out before the sound is written whether the envelope could be saved, and changes nothing.
 pub fn check(path: Path, sound: Path) {
   claim io.save_with never returned _
 
   check_place(path, sound)
-
-  // Starting a save shows a missing or read-only folder. It also refuses a name such as /dev/fd/3,
-  // which looks like an ordinary file, but which `io.save` would overwrite in place.
-  io.save_with(path, _ => { fail Abandoned {} }) catch Abandoned(_) {}
+  replacing.check(path)
 }
 
 // What to say if `seal` fails, since any old envelope then tells another race than the sound.

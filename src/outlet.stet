@@ -2,6 +2,7 @@
 import error
 import file_changes
 import io
+import ./replacing
 
 // With the sound on standard output, the printout goes to standard error.
 pub type Outlet = file | pipe | standard_output
@@ -34,10 +35,24 @@ pub fn choose(name: Str, path: Path) -> Outlet {
   if io.stat(path)?.kind == :pipe { :pipe } else { :file }
 }
 
+// Saves the sound, unless a save that's cut short would destroy an old file.
+fn save_whole(path: Path, sound: [u8]) {
+  if io.stat(path)?.kind == :file {
+    // Any other fault that this finds is left for the save itself to report.
+    replacing.check(path) catch e {
+      if e.reason == :invalid {
+        fail error.other("{path}: that name would overwrite a file in place, so use the file's own")
+      }
+    }
+  }
+
+  io.save(path, sound)
+}
+
 // Returns only when all of the sound has been written.
 pub fn Outlet.write(self, path: Path, sound: [u8]) {
   match self {
-    :file => io.save(path, sound)
+    :file => save_whole(path, sound)
     :pipe => file_changes.create(path).add(sound)
     :standard_output => io.write_stdout(sound)
   }

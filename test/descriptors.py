@@ -24,7 +24,8 @@ def check_refused(out, redirection, is_cut_short):
     assert Path("s.wav").read_bytes() == OLD, f"{out} left {os.path.getsize('s.wav')} bytes"
     assert Path("bet.txt").read_bytes() == OLD, out
     assert (done.returncode, done.stdout) == (1, b""), done
-    assert f'derby: "{out}"'.encode() in done.stderr, done
+    name = out.replace("/./", "/")  # A path is tidied like this in any error.
+    assert f'derby: "{name}"'.encode() in done.stderr, done
 
 
 def check_whole_or_not_at_all(out, redirection, is_cut_short):
@@ -39,8 +40,9 @@ def check_whole_or_not_at_all(out, redirection, is_cut_short):
 def check_standard_error(out):
     """The complaint is all that's added to the file."""
     assert run(f"--out {out} 2>>s.wav").returncode == 1
-    kept, complaint = Path("s.wav").read_bytes().splitlines(keepends=True)
+    kept, complaint, race = Path("s.wav").read_bytes().splitlines(keepends=True)
     assert kept == OLD and complaint.startswith(f'derby: "{out}"'.encode())
+    assert race == b"That was race 1, 8 corridors.\n"
 
 
 def check_works(arguments):
