@@ -44,6 +44,7 @@
 - `--form` takes no capitals or spaces. If it's given twice, the last counts, as with any option.
 - Names and tempo have no effect on the route or the result.
 - Names are trimmed. They can't be blank, hold control characters, or differ only in case.
+  Case goes by Unicode's default rules, so `IŞIK` may race `Işık`.
   Invisible characters, such as a zero-width space, don't make a name or tell two apart, except in
   the flags of England, Scotland and Wales.
 - Joined emoji count as the same name as their parts, so a polar bear can't race a bear followed by

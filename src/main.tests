@@ -32,6 +32,20 @@ test "a race needs two different names" with scenarios {
   })
 }
 
+test "case goes by Unicode's default rules, and not by Turkish ones" with scenarios {
+  with_tool(() => {
+    expect run_command("IŞIK Işık -s 1 -c 8 --no-spoilers").stdout == """
+      Ice Cube Corridor Derby, race 1, 8 corridors
+      Left ear:  IŞIK
+      Right ear: Işık
+      Saved as derby.wav
+
+      For the result, run this again with --seed 1 in place of --no-spoilers.
+
+      """
+  })
+}
+
 test "the last line names the winner and its ear" with scenarios {
   seed = each(0..4)
   expected = match race.from_seed(8, seed).winner() {
