@@ -77,6 +77,10 @@ pub type Race {
   claim every i in 1..@legs.size { is_over_by(@legs[i - 1], @legs[i].entry) }
   claim @legs.size > 0 and is_over_by(@legs[@legs.size - 1], @finish)
 
+  // The ice machine rumbles when it's due, and no race is slower than `latest_finish` allows.
+  claim rumbles_when_due(@legs, @legs.size)
+  claim @finish.at <= latest_finish(@legs.size, @form is not none)
+
   // On form, one cube gains a step going into each corridor, and then there may be an upset.
   claim if @form is some(form) {
     @legs.size > 0
@@ -160,6 +164,28 @@ pub fn latest_finish(size: Int, is_on_form: Bool) -> Int {
     + home_straight_ticks
 }
 
+// These are the first legs in a hotel of this size.
+spec fn rumbles_when_due(legs: [Leg], size: Int) -> Bool {
+  every i, leg in legs {
+    (leg.rumble is not none) == is_rumble_due(i + 1, size - i - 1)
+  }
+}
+
+// With this many corridors passed, the cubes can still make the `latest_finish`. A wide lead has
+// more to lose, so it has to be earlier. On form, a wait for a wide lead at a rumble is made up for
+// only over the next two doorways.
+spec fn is_in_time(next: Standing, passed: Int, size: Int, is_on_form: Bool) -> Bool {
+  rumbles = max(min(passed, size - 2) - 3, 0) / 3
+  eighths_lost = if is_on_form {
+    is_making_up = rumbles > 0 and next.gap > passed - 3 * rumbles - 2
+    passed + rumbles - (next.gap - 1) + if is_making_up { 1 } else { 0 }
+  } else {
+    (3 * passed + 5 * rumbles + 1 - next.gap * (next.gap - 1) / 2) / 2
+  }
+
+  next.at <= 48 + 72 * passed + 32 * rumbles + 4 * eighths_lost
+}
+
 // A leg runs the first of the corridors that were ahead. The rest change order if there's a
 // rumble, and only then.
 spec fn follows(leg: Leg, before: [Corridor]) -> Bool {
@@ -206,6 +232,8 @@ fn run(layout: [Corridor], leader: Ear, edit rng: random.Rng) -> Race {
 
     invariant every i in 1..legs.size { follows(legs[i], legs[i - 1].ahead) }
     invariant every i in 1..legs.size { is_over_by(legs[i - 1], legs[i].entry) }
+    invariant legs.size + ahead.size == layout.size and rumbles_when_due(legs, layout.size)
+    invariant is_in_time(next, legs.size, layout.size, is_on_form: false)
 
     corridor = ahead.remove(0)
     (rumble, ready) = pass_through(next, is_rumble_due(legs.size + 1, ahead.size))
@@ -292,6 +320,7 @@ fn run_on_form(route: Race, form: Form, edit rng: random.Rng) -> Race {
     invariant starting_tick == if i == 0 { next.at } else { legs[0].entry.at }
     invariant if i > 0 { is_over_by(legs[i - 1], next) }
     invariant every j in 1..i { is_over_by(legs[j - 1], legs[j].entry) }
+    invariant is_in_time(next, i, route.legs.size, is_on_form: true)
     invariant goes_by_form(legs, form)
     invariant if i == 0 {
       is_first_gain(next, route.legs[0].corridor, form)

@@ -29,6 +29,7 @@ fn header(frame_count: Int) -> List<u8> {
 // until the file has `length` frames.
 pub fn encode(frames: [Frame], length: Size) -> List<u8> {
   require frames.size <= length
+  claim result.size == 44 + 4 * length
 
   var peak = 0.0
   for frame in frames { peak = max(peak, max(frame.left.abs(), frame.right.abs())) }
