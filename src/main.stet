@@ -42,13 +42,18 @@ Options is cli.Cli {
 
 fn Options.sound_name(self) -> Str { @out?.text() else "derby.wav" }
 
-// These bytes are the WAV file of the race that was run, in which its winner is heard to win.
+// These bytes are the WAV file of the race that was run, in which its winner is heard to win, and
+// long enough before the end. How many there are depends on the size, the tempo and the form alone.
 spec fn is_the_sound(bytes: [u8]) -> Bool {
   any race.from_seed(size, _, form) returned derby {
     any soundtrack.knocks(played, _, tempo, _) returned knocks {
+      latest_ring = soundtrack.latest_ring(size, tempo, form)
       played == derby
         and soundtrack.is_won_in(knocks, derby.winner())
         and bytes == wav.encode(knock.render(knocks), soundtrack.length(size, tempo, form))
+        and bytes.size == 44 + 4 * soundtrack.length(size, tempo, form)
+        and soundtrack.rings_by(knocks, derby.winner(), latest_ring)
+        and soundtrack.is_played_early(latest_ring, bytes.size - 44)
     }
   }
 }
@@ -149,6 +154,21 @@ fn main() -> u8 {
   // There is no printout if the envelope can't be saved.
   claim if envelope.check failed _ or envelope.seal failed _ {
     result == 1 and Console.print never called and Stderr.write never called
+  }
+
+  // If the sound or its envelope fails, there's no printout, and the error ends with the race.
+  claim not (outlet.Outlet.write failed _ or envelope.seal failed _)
+    or any race.from_seed(size, seed, form) returned _ {
+      result == 1
+        and Console.print never called
+        and Stderr.write never called
+        and Log.line.calls.size >= 2
+        and Log.line.calls[Log.line.calls.size - 1].args.s == report.lost_race(size, seed, form)
+    }
+
+  // An envelope that fails after the sound gives a warning, as the error's second line.
+  claim if envelope.seal failed _ {
+    Log.line.calls.size == 3 and Log.line.calls[1].args.s == envelope.stale_warning
   }
 
   // Only a pipe is written bit by bit, so a file is still replaced whole or not at all.

@@ -58,6 +58,19 @@ pub proof fn ticks_stay_apart(melt: Melt, earlier: Tick, later: Tick) {
   keeps_order(melt, earlier, later)
 }
 
+// A longer race quickens more gently, so none of its ticks comes any sooner.
+pub proof fn longer_is_slower(tempo: Tempo, end: Tick, later_end: Tick, tick: Tick) {
+  require 0 < end <= later_end and tick <= end
+  claim Melt(tempo, end).seconds(tick) <= Melt(tempo, later_end).seconds(tick)
+
+  short = Melt(tempo, end)
+  long = Melt(tempo, later_end)
+  prove long.shortening <= short.shortening
+  prove short.nanoseconds(tick) <= long.nanoseconds(tick)
+  if tick > 0 { keeps_order(short, 0, tick) }
+  prove 0 <= short.nanoseconds(tick) and long.nanoseconds(tick) <= 10_000_000_000_000
+}
+
 // Proofs about seconds need a range, to bound their rounding.
 pub proof fn seconds_are_in_range(melt: Melt, tick: Tick) {
   require tick <= melt.end

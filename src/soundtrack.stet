@@ -6,7 +6,7 @@ import ./cubes { Cubes }
 import ./form { Form }
 import ./hotel { HotelSize }
 import ./knock { Knock }
-import ./melt { Melt, Tempo, seconds_are_in_range, ticks_stay_apart }
+import ./melt { Melt, Tempo, longer_is_slower, seconds_are_in_range, ticks_stay_apart }
 import ./race { Ear, Leg, Race, latest_finish, rumble_ticks }
 import ./score
 
@@ -83,12 +83,22 @@ fn rumble(start: F64, end: F64, edit rng: random.Rng) -> List<Knock> {
 // Every knock has died away by then.
 const seconds_after_the_ring = 8.5
 
+// The second at which the slowest race that there could be is won.
+pub fn latest_ring(size: HotelSize, tempo: Tempo, form: Form?) -> F64 {
+  claim 0.0 <= result <= 1e5
+
+  finish = latest_finish(size, is_on_form: form is not none)
+  melt = Melt(tempo, finish + score.ending_ticks)
+  proof seconds_are_in_range(melt, finish)
+  melt.seconds(finish)
+}
+
 // How many frames the sound lasts, with the silence at its end. Every race takes as long as the
 // slowest one could, since the file's size would otherwise tell how it goes.
 pub fn length(size: HotelSize, tempo: Tempo, form: Form?) -> Size {
-  finish = latest_finish(size, is_on_form: form is not none)
-  ring = Melt(tempo, finish + score.ending_ticks).seconds(finish)
-  knock.frames_in(ring + seconds_after_the_ring)
+  claim is_played_early(latest_ring(size, tempo, form), 4 * result)
+
+  knock.frames_in(latest_ring(size, tempo, form) + seconds_after_the_ring)
 }
 
 // The generator only gives the knocks their grain. It has no say in the race.
@@ -106,6 +116,11 @@ pub fn knocks(race: Race, cubes: Cubes, tempo: Tempo, edit rng: random.Rng) -> L
 
   // The winner is the cube that's heard to win.
   claim is_won_in(result, race.winner())
+
+  // It wins by the time that the sound's length allows for.
+  claim if 8 <= race.legs.size <= 24 {
+    rings_by(result, race.winner(), latest_ring(race.legs.size, tempo, race.form))
+  }
 
   melt = Melt(tempo, score.last_tick(race))
   left = score.part(race, :left, cubes.name(:left))
@@ -133,5 +148,11 @@ pub fn knocks(race: Race, cubes: Cubes, tempo: Tempo, edit rng: random.Rng) -> L
     race.finish.tick(race.winner()),
     race.finish.tick(race.winner().other),
   )
+  prove if 8 <= race.legs.size <= 24 {
+    melt.seconds(race.finish.at) <= latest_ring(race.legs.size, tempo, race.form)
+  } by {
+    is_won_in_time(race, tempo)
+  }
+
   all
 }

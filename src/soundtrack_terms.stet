@@ -72,6 +72,31 @@ pub spec fn is_won_in(knocks: [Knock], ear: Ear) -> Bool {
   }
 }
 
+// The bucket in this ear is hit no later than this second.
+pub spec fn rings_by(knocks: [Knock], ear: Ear, deadline: F64) -> Bool {
+  every ring in knocks {
+    if ring.surface == :bucket and is_in(ring, ear) { ring.at <= deadline }
+  }
+}
+
+// With this many bytes of samples, a player is two seconds past the second `at` before what's left
+// of them fits in a pipe of 1 MiB, and so before there can be any printout.
+pub spec fn is_played_early(at: F64, bytes: Int) -> Bool {
+  0 <= bytes <= 1 << 40 and (at + 2.0) * 176_400.0 <= F64(bytes - 1_048_576)
+}
+
+proof fn is_won_in_time(race: Race, tempo: Tempo) {
+  require 8 <= race.legs.size <= 24 and race.finish.at >= 0
+  claim Melt(tempo, score.last_tick(race)).seconds(race.finish.at)
+    <= latest_ring(race.legs.size, tempo, race.form)
+
+  latest = latest_finish(race.legs.size, race.form is not none)
+  longer_is_slower(tempo, race.finish.at + 64, latest + 64, race.finish.at)
+  if race.finish.at < latest {
+    ticks_stay_apart(Melt(tempo, latest + 64), race.finish.at, latest)
+  }
+}
+
 proof fn one_more_rumble(knocks: [Knock], pour: [Knock], legs: [Leg], leg: Leg, melt: Melt) {
   require rumbles_with(knocks, legs, melt)
   require pour.size > 0, every knock in pour { is_rumble_of(knock, leg, melt) }
@@ -93,6 +118,9 @@ proof fn winner_is_heard(
   require score.comes_home(if winner == :left { left } else { right }, first, true)
   require score.comes_home(if winner == :left { right } else { left }, second, false)
   claim is_won_in(all, winner)
+  claim every ring in all {
+    if ring.surface == :bucket and is_in(ring, winner) { identical(ring.at, melt.seconds(first)) }
+  }
 
   prove 0 <= first and second <= melt.end
 
