@@ -126,7 +126,7 @@ fn main() -> u8 {
     file_changes.create,
     io.File.add,
   ]
-  claim io.save_with never returned _  // It only tries the envelope's place.
+  claim io.save_with never returned _  // It only tries a file's place.
   claim before io.save(place, saved) {
     if is_sound_written() {
       any cli.read<Options>(_, _, _, _, _) returned options {
@@ -230,8 +230,11 @@ fn main() -> u8 {
   seed = options.seed else Random.below(1_000_000)
   derby = race.from_seed(options.corridors, seed, options.form)
   var grain = random.stream(seed, 1)
-  frames = knock.render(soundtrack.knocks(derby, racers, options.tempo, edit grain))
-  sound = wav.encode(frames, soundtrack.length(options.corridors, options.tempo, options.form))
+  knocks = soundtrack.knocks(derby, racers, options.tempo, edit grain)
+  length = soundtrack.length(options.corridors, options.tempo, options.form)
+  sound = wav.encode(knock.render(knocks), length)
+  prove is_the_sound(sound)  // Saying so once saves proving it for each way to write.
+
   name = options.sound_name()
   path: Path = if options.out is some(file) { file.path() } else { "derby.wav" }
   lost_race = report.lost_race(options.corridors, seed, options.form)

@@ -350,7 +350,7 @@ fn run_on_form(route: Race, form: Form, edit rng: random.Rng) -> Race {
 pub fn from_seed(size: hotel.HotelSize, seed: Int, form: Form? = none) -> Race {
   // A hotel of a given size always has the same corridors.
   claim is_permutation(result.layout, Corridor.all[..size])
-  claim result.form == form
+  claim result.form == form and result.legs.size == size
 
   var rng = random.new(seed)
   layout = hotel.opening_layout(size, edit rng)
@@ -365,5 +365,7 @@ pub fn from_seed(size: hotel.HotelSize, seed: Int, form: Form? = none) -> Race {
 }
 
 pub proof fn form_keeps_the_route(size: hotel.HotelSize, seed: Int, form: Form) {
-  claim is_same_route(from_seed(size, seed, form).legs, from_seed(size, seed).legs)
+  claim if from_seed(size, seed, form) returns on_form and from_seed(size, seed) returns plain {
+    is_same_route(on_form.legs, plain.legs)
+  }
 }
