@@ -274,6 +274,12 @@ fn main() -> u8 {
 
   // Either stream got the same text. Saying so keeps the proofs of its first and last lines short.
   prove printed() is some(out) and out == printout.bytes + ['\n']
+
+  // It's the printout of the race that was run.
+  prove any race.from_seed(size, number, _) returned ran {
+    printout == report.printout(ran, racers, size, number, name, options.no_spoilers, sealed_in)
+  }
+
   prove report.identifies(
     printout.bytes + ['\n'],
     options.corridors,

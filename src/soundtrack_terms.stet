@@ -74,6 +74,7 @@ pub spec fn is_won_in(knocks: [Knock], ear: Ear) -> Bool {
 
 // The bucket in this ear is hit no later than this second.
 pub spec fn rings_by(knocks: [Knock], ear: Ear, deadline: F64) -> Bool {
+  opaque
   every ring in knocks {
     if ring.surface == :bucket and is_in(ring, ear) { ring.at <= deadline }
   }
@@ -82,6 +83,7 @@ pub spec fn rings_by(knocks: [Knock], ear: Ear, deadline: F64) -> Bool {
 // With this many bytes of samples, a player is two seconds past the second `at` before what's left
 // of them fits in a pipe of 1 MiB, and so before there can be any printout.
 pub spec fn is_played_early(at: F64, bytes: Int) -> Bool {
+  opaque
   0 <= bytes <= 1 << 40 and (at + 2.0) * 176_400.0 <= F64(bytes - 1_048_576)
 }
 
