@@ -128,6 +128,7 @@ pub fn knocks(race: Race, cubes: Cubes, tempo: Tempo, edit rng: random.Rng) -> L
   var all = perform(left, :left, melt, edit rng)
   all += perform(right, :right, melt, edit rng)
   for i, leg in race.legs {
+    // The rumbles so far are those of the legs that are done.
     invariant rumbles_with(all, race.legs[..i], melt)
 
     start = leg.rumble else continue
