@@ -1,5 +1,11 @@
 # Notes
 
+## Open question
+- Should an error about the sound ever warn of an old envelope? A failing disk can report an error
+  after the new WAV has taken its name, and `--out /dev/stdout > bet.wav` can be cut short. Either
+  leaves an old envelope beside a changed sound. Today that exits with 1 and gives the race, but the
+  warning is only for an envelope that fails.
+
 ## Rules that must always hold
 1. The winner I hear is the winner that's printed, and there is never a dead heat.
 2. Both cubes run each corridor exactly once.

@@ -25,9 +25,9 @@ To send a race straight to a player that reads standard input, such as ALSA's `a
     out/derby Chip Berg --out /dev/stdout | aplay
 
 The player gets the WAV alone. Once it's all written, the printout goes to standard error. `--out`
-can also be a named pipe, and then the printout stays on standard output. So can a pipe on any
-descriptor, as in `--out >(aplay)`. A descriptor's name that leads to an ordinary file, such as
-`/dev/fd/3` or `/dev/stdin`, is refused with 1, since a failed save would destroy that file.
+can also be a named pipe, and then the printout stays on standard output. It does for a pipe on
+another descriptor too, as in `--out >(aplay)`. A descriptor's name that leads to an ordinary file,
+such as `/dev/fd/3` or `/dev/stdin`, is refused with 1, since a failed save would destroy that file.
 `/dev/stdout` and `/dev/fd/1` go wherever you've sent standard output.
 
 The sound ends with some silence, so at playing speed the printout comes at least two seconds after
@@ -121,8 +121,8 @@ order ahead. It's rounded to the nearest percent, and only a certainty is 100%.
 ## What's proved, and what's tested
 A race is planned, written out as each cube's notes, turned into a list of timed knocks, and then
 mixed into samples. The proofs about the sound stop at that list of knocks. The others are about
-parts of the printout, and what's saved when. They cover every run that finishes, and don't rule out
-a crash.
+the file's size, parts of the printout, and what's saved when. They cover every run that finishes,
+and don't rule out a crash.
 
 ### Proved
 - **The route.** A hotel of a given size always has the same corridors, and both cubes run each one
@@ -134,7 +134,8 @@ a crash.
 - **The ears.** Each cube's knocks are its notes, one for one, on time and panned to its own ear.
   Each cube clinks as it reaches a doorway, so the leader clinks first.
 - **The rumbles.** The ice machine sounds at every reshuffle and at no other time. Both cubes are
-  out of the corridors and play nothing until it's over.
+  out of the corridors and play nothing until it's over. Which corridors it follows depends only on
+  the hotel's size.
 - **The winner.** The winner rings the bucket at least a tenth of a second before the other cube,
   and over three times as hard. The file is mixed from that race's knocks. Unless you ask for no
   spoilers, the last line printed gives that cube's name and ear.
@@ -156,6 +157,14 @@ a crash.
 - **The sound comes first.** What's handed to the file or the pipe is that race's WAV, and the
   printout comes only after that write has succeeded. With `--out /dev/stdout` or `/dev/fd/1`, a run
   that succeeds writes the WAV to standard output once, and nothing else.
+- **The file's size** depends on the hotel's size, the tempo and the form alone, wherever the sound
+  goes.
+- **The winner is heard first.** The WAV goes on for at least two seconds and another 1 MiB after
+  the winner's knock on the bucket. That a pipe holds no more than that is only tested.
+- **A race that fails late.** If writing the sound fails, or saving the envelope after it, there's no
+  printout, and the error's last line is made from that race's number, size and form. For the
+  envelope, its second line is the warning. How those two lines are worded is only tested, and so is
+  a name for the sound that can't even be looked up.
 - **The envelope.** A run that succeeds has saved the envelope under the name you gave. It holds just
   what that race prints without `--envelope` and `--no-spoilers`, whether or not you chose the
   number. It's saved after the sound, and if it can't be, there's no printout.
@@ -188,6 +197,12 @@ a crash.
 - **That links and redirections can't put the printout in the sound.** test/streams.py tries the
   names for standard output on five kinds of stream. test/pipes.py has named pipes, players that
   quit and writes that are cut short.
+- **That the printout waits for a player.** test/pipes.py stops reading two seconds after the ring,
+  on each kind of pipe, at its usual size and at 1 MiB.
+- **That the WAV ends with silence, and little more than it needs.** A model tries every way through
+  each hotel to find the slowest.
+- **That the sound replaces an ordinary file whole or not at all.** test/descriptors.py tries
+  descriptors' names, links and writes that are cut short.
 - **That the ice machine rumbles at all,** and after which corridors.
 - **How it sounds:** that no two rhythms are alike, that stairs tumble downward, that the leader's
   flourish is the louder and has the extra note, and that a rumble is hundreds of cubes.
@@ -197,4 +212,4 @@ a crash.
 - **Fair odds over a whole race without form.** It's the mirror image of the one that the other cube
   starts, and the wins are counted in 2,000 races.
 
-That no sample clips is checked on every run.
+That no sample clips, and that no sound is cut off at the end, are checked on every run.
