@@ -72,8 +72,7 @@ A run that's interrupted, or two runs that save to the same names at once, can l
 pair with no warning.
 
 All races of one hotel size, tempo and form have WAVs of exactly the same size, since the quicker
-ones end with more silence. Send the WAV as it is, because the size of a compressed copy can still
-hint at the winner.
+ones end with more silence. Someone who looks inside the file can still see where that starts.
 
 **Only bet with people you trust.** The envelope is plain text, and anyone who has the program and a
 race's number can look up its route and its result. That's fine among friends.
