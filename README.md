@@ -69,7 +69,9 @@ written by then, the error's second line warns you:
     The sound is new, but its envelope wasn't saved. Don't send an old one with it.
 
 A run that's interrupted, or two runs that save to the same names at once, can leave a mismatched
-pair with no warning.
+pair with no warning. So can an error about the sound, which never warns of an old envelope. A
+failing disk may report one after the new WAV has taken its name, and `--out /dev/stdout > bet.wav`
+may be cut short.
 
 All races of one hotel size, tempo and form have WAVs of exactly the same size, since the quicker
 ones end with more silence. Someone who looks inside the file can still see where that starts.
@@ -110,7 +112,7 @@ order ahead. It's rounded to the nearest percent, and only a certainty is 100%.
   voice, in your left ear.
 - **The corridors.** Each plays its own bar twice, and the cube that's behind echoes the leader.
   Tile ticks, carpet thuds, boards knock and stairs tumble, in that order at first. On a cube's own
-  floor, its rival plays half as hard.
+  floor, its rival plays that bar half as hard.
 - **The doorways.** The leader clinks first and louder, with an extra note on top. Then one cube
   may skid on the spot, and that's how leads are won and lost.
 - **The ice machine.** It rumbles in both ears, and the corridors ahead change order.
