@@ -4,9 +4,11 @@ import ./sample_forms
 
 fn with_tool(scene: fn()) { scenarios.run(main, autostart: false, scene) }
 
+// Returns the complaint about a wrong command line, which has to save nothing.
 fn refusal(arguments: Str) -> Text {
   result = run_command(arguments)
   expect result.exit_code == 2 and result.stdout == ""
+  expect read_file_bytes("derby.wav") is none
   result.stderr
 }
 
@@ -29,6 +31,8 @@ test "a race needs two different names" with scenarios {
     expect refusal("Chip").contains("RIGHT")
     expect refusal("Chip ''").contains("can't be blank")
     expect refusal("Chip chip").contains("different names")
+    expect refusal("Chip '\u{200b} \u{2800}'").contains("can't be blank")
+    expect refusal("'Ice Cube' 'ICE\u{a0}CU\u{200b}BE'").contains("different names")
   })
 }
 
@@ -124,6 +128,32 @@ test "race 1 is the race that it always has been" with scenarios {
       Billiard Room (boards)    Berg by a puddle
 
       Berg wins by a drip, in the right ear!
+
+      """
+  })
+}
+
+test "names are printed trimmed, with their accents and inner spaces" with scenarios {
+  with_tool(() => {
+    result = run_command("' Glaçon ' 'Old Frosty' --seed 60 --corridors 8 --tempo 60")
+    expect result.exit_code == 0
+    expect result.stdout == """
+      Ice Cube Corridor Derby, race 60, 8 corridors
+      Left ear:  Glaçon
+      Right ear: Old Frosty
+      Saved as derby.wav
+
+      Lobby (tile)              Glaçon by a drip
+      West Wing (carpet)        Old Frosty by a drip
+      Ballroom (boards)         Old Frosty by a puddle
+      Service Stairs (stairs)   Old Frosty by a splash
+      Kitchen (tile)            Old Frosty by a splash
+      East Wing (carpet)        Old Frosty by a drip
+        ~ The ice machine rumbles, and the last 2 corridors change order. ~
+      Fire Escape (stairs)      Old Frosty by a drip
+      Billiard Room (boards)    Old Frosty by a splash
+
+      Glaçon wins by a drip, in the left ear!
 
       """
   })
@@ -233,7 +263,6 @@ test "a wrong form is refused, and nothing is saved" with scenarios {
 
   with_tool(() => {
     expect refusal("Chip Berg {option}").lines()[0].contains("--form")
-    expect read_file_bytes("derby.wav") is none
   })
 }
 
@@ -249,6 +278,42 @@ test "the first line is all that's needed to run a race on form again" with scen
     expect read_file_bytes("again.wav") == sound
     expect first.lines()[1] == "Left ear:  Chip, best on tile and stairs"
     expect first.lines()[2] == "Right ear: Berg, best on boards"
+  })
+}
+
+test "if --form is given twice, the last counts" with scenarios {
+  with_tool(() => {
+    result = run_command("Chip Berg -s 9 --form tile,carpet --form boards,stairs")
+    expect result.exit_code == 0
+    expect result.stdout == """
+      Ice Cube Corridor Derby, race 9, 15 corridors, form boards,stairs
+      Left ear:  Chip, best on boards
+      Right ear: Berg, best on stairs
+      Chances:   Chip 62%
+      Saved as derby.wav
+
+      Pool Deck (tile)          Berg by a drip (Chip 59%)
+      Bridal Suite (carpet)     Berg by a splash (Chip 53%)
+      Piano Bar (boards)        Berg by a drip (Chip 53%)
+      Fire Escape (stairs)      Berg by a splash (Chip 53%)
+      Kitchen (tile)            Berg by a drip (Chip 58%)
+      West Wing (carpet)        Berg by a splash (Berg 51%)
+        ~ The ice machine rumbles, and the last 9 corridors change order. ~
+      Spa (tile)                Berg by a drip (Chip 57%)
+      Service Stairs (stairs)   Berg by a splash (Chip 61%)
+      Lounge (carpet)           Berg by a puddle (Chip 53%)
+        ~ The ice machine rumbles, and the last 6 corridors change order. ~
+      Cellar Steps (stairs)     Berg by a puddle (Chip 66%)
+      Lobby (tile)              Berg by a splash (Chip 83%)
+      Gallery (boards)          Berg by a drip (Chip 83%)
+        ~ The ice machine rumbles, and the last 3 corridors change order. ~
+      East Wing (carpet)        Chip by a drip (Chip 100%)
+      Billiard Room (boards)    Chip by a splash (Chip 100%)
+      Ballroom (boards)         Chip by a puddle (Chip 100%)
+
+      Chip wins by a puddle, in the left ear!
+
+      """
   })
 }
 
@@ -445,10 +510,33 @@ test "an old envelope is kept if the sound can't be saved" with scenarios {
   })
 }
 
+test "an envelope can't take the place of an old sound" with scenarios {
+  with_tool(() => {
+    write_file("derby.wav", "an older race")
+    result = run_command("Chip Berg -s 1 -c 8 --envelope derby.wav")
+    expect result.exit_code == 1 and result.stdout == ""
+    expect result.stderr
+      == "derby: \"derby.wav\": the sound goes there, so choose another file for --envelope\n"
+    expect read_file("derby.wav") == "an older race"
+  })
+}
+
+test "a folder in the sound's place loses the race, and no old file" with scenarios {
+  with_tool(() => {
+    write_file("races/old.txt", "kept\n")
+    write_file("bet.txt", "last week's result\n")
+    result = run_command("Chip Berg -s 4711 -c 8 -o races --envelope bet.txt")
+    expect result.exit_code == 1 and result.stdout == ""
+    expect result.stderr == "derby: \"races\": it's a folder\nThat was race 4711, 8 corridors.\n"
+    expect read_file("races/old.txt") == "kept\n"
+    expect read_file("bet.txt") == "last week's result\n"
+  })
+}
+
 test "a dash isn't taken for an envelope, and nothing is saved" with scenarios {
   with_tool(() => {
     expect refusal("Chip Berg -s 1 -c 8 --envelope -").lines()[0].contains("--envelope")
-    expect read_file_bytes("derby.wav") is none and read_file_bytes("-") is none
+    expect read_file_bytes("-") is none
   })
 }
 
