@@ -5,7 +5,7 @@
 // is a whole number of eighth notes, so their two parts always lock together.
 import random
 import ./form { Form, after_gain, upsets_in_six }
-import ./hotel { Corridor }
+import ./hotel { Corridor, HotelSize }
 
 pub const eighth = 4
 pub const beat = 8
@@ -64,6 +64,9 @@ pub type Race {
   pub readonly finish: Standing,
   pub readonly form: Form?,
 }
+  // The hotel is of a size that can be asked for.
+  claim 8 <= @legs.size <= 24
+
   // Both cubes run each of the hotel's corridors once, and no other.
   claim every corridor in @layout { @layout.count_of(corridor) == 1 }
   claim is_permutation(@legs.map(leg => leg.corridor), @layout)
@@ -87,6 +90,8 @@ pub type Race {
       and goes_by_form(@legs, form)
       and may_finish(@legs[@legs.size - 1].entry, @finish)
   }
+
+pub fn Race.size(self) -> HotelSize { @legs.size }
 
 pub fn Race.winner(self) -> Ear {
   // The winner reaches the bucket at least an eighth note before the other cube.
@@ -217,7 +222,7 @@ fn pass_through(entry: Standing, rumbles: Bool) -> (Int?, Standing) {
 
 // `leader` is the cube that starts first.
 fn run(layout: [Corridor], leader: Ear, edit rng: random.Rng) -> Race {
-  require layout.size > 0
+  require 8 <= layout.size <= 24
   proved require every corridor in layout { layout.count_of(corridor) == 1 }
   claim result.layout == layout and result.form is none
 
@@ -347,10 +352,10 @@ fn run_on_form(route: Race, form: Form, edit rng: random.Rng) -> Race {
   Race { layout: route.layout, legs, finish: next.after(home_straight_ticks), form }
 }
 
-pub fn from_seed(size: hotel.HotelSize, seed: Int, form: Form? = none) -> Race {
+pub fn from_seed(size: HotelSize, seed: Int, form: Form? = none) -> Race {
   // A hotel of a given size always has the same corridors.
   claim is_permutation(result.layout, Corridor.all[..size])
-  claim result.form == form and result.legs.size == size
+  claim result.form == form and result.size() == size
 
   var rng = random.new(seed)
   layout = hotel.opening_layout(size, edit rng)
@@ -364,7 +369,7 @@ pub fn from_seed(size: hotel.HotelSize, seed: Int, form: Form? = none) -> Race {
   run_on_form(plain, chosen, edit luck)
 }
 
-pub proof fn form_keeps_the_route(size: hotel.HotelSize, seed: Int, form: Form) {
+pub proof fn form_keeps_the_route(size: HotelSize, seed: Int, form: Form) {
   claim if from_seed(size, seed, form) returns on_form and from_seed(size, seed) returns plain {
     is_same_route(on_form.legs, plain.legs)
   }

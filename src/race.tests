@@ -2,7 +2,7 @@ import codec
 import sha256
 import ./sample_forms { named }
 
-test "both cubes run each corridor once" (size: hotel.HotelSize, seed: u32) {
+test "both cubes run each corridor once" (size: HotelSize, seed: u32) {
   race = from_seed(size, seed)
   expect race.legs.size == size
   for corridor in race.layout { expect race.legs.count(leg => leg.corridor == corridor) == 1 }
@@ -20,10 +20,7 @@ test "neither ear has the edge, and nor does the cube that starts first" {
 }
 
 // Counting wins would miss an edge of a few percent. This leaves only the toss for who starts.
-test "if the other cube starts first, the race is its mirror image" (
-  size: hotel.HotelSize,
-  seed: u32,
-) {
+test "if the other cube starts first, the race is its mirror image" (size: HotelSize, seed: u32) {
   var luck = random.new(seed), same_luck = random.new(seed)
   race = run(Corridor.all[..size], :left, edit luck)
   mirror = run(Corridor.all[..size], :right, edit same_luck)
@@ -52,7 +49,7 @@ test "the leader at the last doorway is the favorite, but no certainty" {
 }
 
 test "the first rumble comes after six corridors, and breaks the floors' cycle" (
-  size: hotel.HotelSize,
+  size: HotelSize,
   seed: u32,
 ) {
   race = from_seed(size, seed)
@@ -98,7 +95,7 @@ test "a race's number gives the race that it always has, in a hotel of any size"
 }
 
 test "form changes neither the route nor the places of the rumbles" (
-  size: hotel.HotelSize,
+  size: HotelSize,
   seed: u32,
   form: Form,
 ) {
@@ -130,7 +127,7 @@ fn gains(race: Race) -> List<Ear> {
 }
 
 test "on form, each corridor moves the lead a step, and a cube gains on its own floor" (
-  size: hotel.HotelSize,
+  size: HotelSize,
   seed: u32,
   form: Form,
 ) {

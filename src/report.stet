@@ -52,7 +52,7 @@ fn quote(race: Race, cubes: Cubes, doorways: Int) -> Text? {
   form = try race.form
   heard = race.legs[..doorways]
   floors = heard.map(leg => leg.corridor.floor)
-  match chances.after(race.legs.size, form, floors, heard.last()?.entry.lead()).odds() {
+  match chances.after(race.size(), form, floors, heard.last()?.entry.lead()).odds() {
     :evens => "evens"
     :favorite(ear, percent) => "{cubes.name(ear)} {percent}%"
   }

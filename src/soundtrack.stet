@@ -118,9 +118,7 @@ pub fn knocks(race: Race, cubes: Cubes, tempo: Tempo, edit rng: random.Rng) -> L
   claim is_won_in(result, race.winner())
 
   // It wins by the time that the sound's length allows for.
-  claim if 8 <= race.legs.size <= 24 {
-    rings_by(result, race.winner(), latest_ring(race.legs.size, tempo, race.form))
-  }
+  claim rings_by(result, race.winner(), latest_ring(race.size(), tempo, race.form))
 
   melt = Melt(tempo, score.last_tick(race))
   left = score.part(race, :left, cubes.name(:left))
@@ -149,11 +147,6 @@ pub fn knocks(race: Race, cubes: Cubes, tempo: Tempo, edit rng: random.Rng) -> L
     race.finish.tick(race.winner()),
     race.finish.tick(race.winner().other),
   )
-  prove if 8 <= race.legs.size <= 24 {
-    melt.seconds(race.finish.at) <= latest_ring(race.legs.size, tempo, race.form)
-  } by {
-    is_won_in_time(race, tempo)
-  }
-
+  proof is_won_in_time(race, tempo)
   all
 }

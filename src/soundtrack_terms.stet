@@ -88,11 +88,11 @@ pub spec fn is_played_early(at: F64, bytes: Int) -> Bool {
 }
 
 proof fn is_won_in_time(race: Race, tempo: Tempo) {
-  require 8 <= race.legs.size <= 24 and race.finish.at >= 0
+  require race.finish.at >= 0
   claim Melt(tempo, score.last_tick(race)).seconds(race.finish.at)
-    <= latest_ring(race.legs.size, tempo, race.form)
+    <= latest_ring(race.size(), tempo, race.form)
 
-  latest = latest_finish(race.legs.size, race.form is not none)
+  latest = latest_finish(race.size(), race.form is not none)
   longer_is_slower(tempo, race.finish.at + 64, latest + 64, race.finish.at)
   if race.finish.at < latest {
     ticks_stay_apart(Melt(tempo, latest + 64), race.finish.at, latest)
