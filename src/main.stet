@@ -70,7 +70,8 @@ spec fn is_sound_written() -> Bool {
 spec fn is_the_result(bytes: [u8], options: Options) -> Bool {
   any race.from_seed(size, seed, form) returned derby {
     racers = Cubes(options.left, options.right)
-    usual = report.printout(derby, racers, size, seed, options.sound_name(), no_spoilers: false)
+    card = report.Card { number: seed, cubes: racers, saved_as: options.sound_name() }
+    usual = report.printout(derby, card, no_spoilers: false)
     bytes == usual.bytes + ['\n']
       and report.identifies(usual, size, seed, report.form_clause(form))
       and report.announces(usual, racers, derby.winner(), derby.finish.gap)
@@ -158,12 +159,12 @@ fn main() -> u8 {
 
   // If the sound or its envelope fails, there's no printout, and the error ends with the race.
   claim not (outlet.Outlet.write failed _ or envelope.seal failed _)
-    or any race.from_seed(size, seed, form) returned _ {
+    or any race.from_seed(_, seed, _) returned derby {
       result == 1
         and Console.print never called
         and Stderr.write never called
         and Log.line.calls.size >= 2
-        and Log.line.calls[Log.line.calls.size - 1].args.s == report.lost_race(size, seed, form)
+        and Log.line.calls[Log.line.calls.size - 1].args.s == report.lost_race(derby, seed)
     }
 
   // An envelope that fails after the sound gives a warning, as the error's second line.
@@ -212,11 +213,15 @@ fn main() -> u8 {
   // --no-spoilers it's what `report.hides_the_result` is about.
   claim if result == 0 and cli.report never called {
     any cli.read<Options>(_, _, _, _, _) returned options {
-      any race.from_seed(size, seed, _) returned derby {
-        racers = Cubes(options.left, options.right)
-        name = options.sound_name()
-        sealed_in = options.envelope?.text()
-        text = report.printout(derby, racers, size, seed, name, options.no_spoilers, sealed_in)
+      any race.from_seed(_, seed, _) returned derby {
+        card = report.Card {
+          number: seed,
+          cubes: Cubes(options.left, options.right),
+          saved_as: options.sound_name(),
+          sealed_in: options.envelope?.text(),
+        }
+
+        text = report.printout(derby, card, options.no_spoilers)
         printed() is some(out) and out == text.bytes + ['\n']
       }
     }
@@ -237,7 +242,7 @@ fn main() -> u8 {
 
   name = options.sound_name()
   path: Path = if options.out is some(file) { file.path() } else { "derby.wav" }
-  lost_race = report.lost_race(options.corridors, seed, options.form)
+  lost_race = report.lost_race(derby, seed)
   destination = outlet.choose(name, path) catch e {
     Log.line("derby: {e}")
 
@@ -254,8 +259,9 @@ fn main() -> u8 {
     return io.report(1, lost_race)
   }
 
+  card = report.Card { number: seed, cubes: racers, saved_as: name }
   if options.envelope is some(file) {
-    in_full = report.printout(derby, racers, options.corridors, seed, name, no_spoilers: false)
+    in_full = report.printout(derby, card, no_spoilers: false)
     envelope.seal(file.path(), path, "{in_full}\n") catch e {
       Log.line("derby: {e}")
       Log.line(envelope.stale_warning)
@@ -263,9 +269,8 @@ fn main() -> u8 {
     }
   }
 
-  sealed_in = options.envelope?.text()
-  printout =
-    report.printout(derby, racers, options.corridors, seed, name, options.no_spoilers, sealed_in)
+  sealed = report.Card { ..card, sealed_in: options.envelope?.text() }
+  printout = report.printout(derby, sealed, options.no_spoilers)
   if destination != :standard_output {
     Console.print(printout)
   } else if Stderr.write("{printout}\n") is :failed(_) {
@@ -276,8 +281,8 @@ fn main() -> u8 {
   prove printed() is some(out) and out == printout.bytes + ['\n']
 
   // It's the printout of the race that was run.
-  prove any race.from_seed(size, number, _) returned ran {
-    printout == report.printout(ran, racers, size, number, name, options.no_spoilers, sealed_in)
+  prove any race.from_seed(_, number, _) returned ran {
+    number == seed and printout == report.printout(ran, sealed, options.no_spoilers)
   }
 
   prove report.identifies(

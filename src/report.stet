@@ -5,6 +5,14 @@ import ./cubes { Cubes }
 import ./form { Form }
 import ./race { Ear, Gap, Race }
 
+// All that a printout tells, besides the race itself.
+pub data Card {
+  number: Int,  // the race's, which --seed takes
+  cubes: Cubes,
+  saved_as: Text,           // the sound's name
+  sealed_in: Text? = none,  // the envelope's name, if there is one
+}
+
 table margin(gap: Gap) -> Str {
   1 => "a drip"
   2 => "a splash"
@@ -17,18 +25,18 @@ pub fn form_clause(form: Form?) -> Text {
 }
 
 // The text's first line gives this race's number, its hotel's size and then its `form_clause`.
-pub spec fn identifies(text: [u8], size: Int, seed: Int, clause: Str) -> Bool {
-  text.starts_with("Ice Cube Corridor Derby, race {seed}, {size} corridors{clause}\n")
+pub spec fn identifies(text: [u8], size: Int, number: Int, clause: Str) -> Bool {
+  text.starts_with("Ice Cube Corridor Derby, race {number}, {size} corridors{clause}\n")
 }
 
 // All that's needed to run a race again.
-fn title(size: Int, seed: Int, form: Form?) -> Text {
-  "race {seed}, {size} corridors{form_clause(form)}"
+fn title(race: Race, number: Int) -> Text {
+  "race {number}, {race.size()} corridors{form_clause(race.form)}"
 }
 
 // The last line of an error that has cost a race its printout.
-pub fn lost_race(size: Int, seed: Int, form: Form?) -> LogLine {
-  system.unquoted_line("That was {title(size, seed, form)}.")
+pub fn lost_race(race: Race, number: Int) -> LogLine {
+  system.unquoted_line("That was {title(race, number)}.")
 }
 
 fn racer(cubes: Cubes, ear: Ear, form: Form?) -> Text {
@@ -37,13 +45,13 @@ fn racer(cubes: Cubes, ear: Ear, form: Form?) -> Text {
 }
 
 // Says which race it is and who is in which ear, and gives nothing away.
-fn card(cubes: Cubes, size: Int, seed: Int, form: Form?) -> Text {
-  claim identifies(result, size, seed, form_clause(form))
+fn heading(race: Race, card: Card) -> Text {
+  claim identifies(result, race.size(), card.number, form_clause(race.form))
 
   """
-    Ice Cube Corridor Derby, {title(size, seed, form)}
-    Left ear:  {racer(cubes, :left, form)}
-    Right ear: {racer(cubes, :right, form)}
+    Ice Cube Corridor Derby, {title(race, card.number)}
+    Left ear:  {racer(card.cubes, :left, race.form)}
+    Right ear: {racer(card.cubes, :right, race.form)}
     """
 }
 
@@ -60,7 +68,7 @@ fn quote(race: Race, cubes: Cubes, doorways: Int) -> Text? {
 
 // Two races that go alike up to a doorway have the same chances there, whatever happens next.
 pub proof fn gives_nothing_away(one: Race, other: Race, cubes: Cubes, doorways: Int) {
-  require one.form == other.form and one.legs.size == other.legs.size
+  require one.form == other.form and one.size() == other.size()
   require 0 <= doorways <= one.legs.size
   require every i in 0..doorways {
     one.legs[i].corridor.floor == other.legs[i].corridor.floor
@@ -104,46 +112,28 @@ fn file_line(label: Str, name: Str) -> Text {
   system.unquoted_line("{label} {name}").replace("\t", `\x09`)
 }
 
-// All that's printed about a race, once its sound has been saved under the name `out`, and its
-// result under the name `envelope`, if there is one.
-pub fn printout(
-  race: Race,
-  cubes: Cubes,
-  size: Int,
-  seed: Int,
-  out: Str,
-  no_spoilers: Bool,
-  envelope: Str? = none,
-) -> Text {
-  claim identifies(result, size, seed, form_clause(race.form))
-  claim no_spoilers or announces(result, cubes, race.winner(), race.finish.gap)
+// All that's printed about a race, once its sound and any envelope have been saved.
+pub fn printout(race: Race, card: Card, no_spoilers: Bool) -> Text {
+  claim identifies(result, race.size(), card.number, form_clause(race.form))
+  claim no_spoilers or announces(result, card.cubes, race.winner(), race.finish.gap)
 
   ending = if not no_spoilers {
-    commentary(race, cubes)
-  } else if envelope is none {
-    "For the result, run this again with --seed {seed} in place of --no-spoilers."
+    commentary(race, card.cubes)
+  } else if card.sealed_in is none {
+    "For the result, run this again with --seed {card.number} in place of --no-spoilers."
   } else {
     "For the result, open the envelope."
   }
 
-  odds = if quote(race, cubes, 0) is some(quoted) { "Chances:   {quoted}\n" } else { "" }
-  saved = file_line("Saved as", out)
-  sealed = if envelope is some(name) { "{file_line("Sealed in", name)}\n" } else { "" }
-  "{card(cubes, size, seed, race.form)}\n{odds}{saved}\n{sealed}\n{ending}"
+  odds = if quote(race, card.cubes, 0) is some(quoted) { "Chances:   {quoted}\n" } else { "" }
+  saved = file_line("Saved as", card.saved_as)
+  sealed = if card.sealed_in is some(name) { "{file_line("Sealed in", name)}\n" } else { "" }
+  "{heading(race, card)}\n{odds}{saved}\n{sealed}\n{ending}"
 }
 
 // With no spoilers, any two races of one size and form would print the same, however they went.
-pub proof fn hides_the_result(
-  one: Race,
-  other: Race,
-  cubes: Cubes,
-  size: Int,
-  seed: Int,
-  out: Str,
-  envelope: Str?,
-) {
-  require one.form == other.form and one.legs.size == other.legs.size
+pub proof fn hides_the_result(one: Race, other: Race, card: Card) {
+  require one.form == other.form and one.size() == other.size()
 
-  claim printout(one, cubes, size, seed, out, no_spoilers: true, envelope)
-    == printout(other, cubes, size, seed, out, no_spoilers: true, envelope)
+  claim printout(one, card, no_spoilers: true) == printout(other, card, no_spoilers: true)
 }

@@ -25,7 +25,8 @@ test "the last line gives the margin at the bucket" {
 }
 
 test "with no spoilers, the last line points to the envelope" {
-  expect printout(from_seed(8, 1), Cubes("Chip", "Berg"), 8, 1, "bet.wav", true, "bet.txt") == """
+  card = Card { number: 1, cubes: Cubes("Chip", "Berg"), saved_as: "bet.wav", sealed_in: "bet.txt" }
+  expect printout(from_seed(8, 1), card, no_spoilers: true) == """
     Ice Cube Corridor Derby, race 1, 8 corridors
     Left ear:  Chip
     Right ear: Berg
@@ -37,7 +38,8 @@ test "with no spoilers, the last line points to the envelope" {
 }
 
 fn printout_for(out: Str, envelope: Str? = none) -> Text {
-  printout(from_seed(8, 1), Cubes("Chip", "Berg"), 8, 1, out, no_spoilers: false, envelope)
+  card = Card { number: 1, cubes: Cubes("Chip", "Berg"), saved_as: out, sealed_in: envelope }
+  printout(from_seed(8, 1), card, no_spoilers: false)
 }
 
 // How a message about a missing file shows this character of its name.
