@@ -2,6 +2,7 @@
 import error
 import io
 import ./replacing
+import ./streams
 
 // Fails unless the path leads to an ordinary file that this run has no other use for, or to
 // nothing yet.
@@ -16,7 +17,8 @@ fn check_place(path: Path, sound: Path) {
     fail error.other("{path}: the sound goes there, so choose another file for --envelope")
   }
 
-  if io.is_same_file(path, "/dev/stdout") or io.is_same_file(path, "/dev/stderr") {
+  // Unlike the sound, an envelope is kept from both streams, whichever one gets the printout.
+  if streams.meets_stdout(path) or streams.meets_stderr(path) {
     fail error.other("{path}: what's printed goes there, so choose another file for --envelope")
   }
 }

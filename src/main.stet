@@ -8,7 +8,7 @@ import ./form { Form }
 import ./hotel
 import ./knock
 import ./melt
-import ./outlet
+import ./outlet { Destination }
 import ./race
 import ./report
 import ./soundtrack
@@ -40,8 +40,6 @@ Options is cli.Cli {
   envelope as "--envelope FILE"
 }
 
-fn Options.sound_name(self) -> Str { @out?.text() else "derby.wav" }
-
 // These bytes are the WAV file of the race that was run, in which its winner is heard to win, and
 // long enough before the end. How many there are depends on the size, the tempo and the form alone.
 spec fn is_the_sound(bytes: [u8]) -> Bool {
@@ -70,7 +68,7 @@ spec fn is_sound_written() -> Bool {
 spec fn is_the_result(bytes: [u8], options: Options) -> Bool {
   any race.from_seed(size, seed, form) returned derby {
     racers = Cubes(options.left, options.right)
-    card = report.Card { number: seed, cubes: racers, saved_as: options.sound_name() }
+    card = report.Card { number: seed, cubes: racers, saved_as: Destination(options.out).name }
     usual = report.printout(derby, card, no_spoilers: false)
     bytes == usual.bytes + ['\n']
       and report.identifies(usual, size, seed, report.form_clause(form))
@@ -158,7 +156,7 @@ fn main() -> u8 {
   }
 
   // If the sound or its envelope fails, there's no printout, and the error ends with the race.
-  claim not (outlet.Outlet.write failed _ or envelope.seal failed _)
+  claim not (outlet.Outlet.check failed _ or outlet.Outlet.write failed _ or envelope.seal failed _)
     or any race.from_seed(_, seed, _) returned derby {
       result == 1
         and Console.print never called
@@ -217,7 +215,7 @@ fn main() -> u8 {
         card = report.Card {
           number: seed,
           cubes: Cubes(options.left, options.right),
-          saved_as: options.sound_name(),
+          saved_as: Destination(options.out).name,
           sealed_in: options.envelope?.text(),
         }
 
@@ -240,29 +238,32 @@ fn main() -> u8 {
   sound = wav.encode(knock.render(knocks), length)
   prove is_the_sound(sound)  // Saying so once saves proving it for each way to write.
 
-  name = options.sound_name()
-  path: Path = if options.out is some(file) { file.path() } else { "derby.wav" }
+  destination = Destination(options.out)
   lost_race = report.lost_race(derby, seed)
-  destination = outlet.choose(name, path) catch e {
-    Log.line("derby: {e}")
-
-    // A path that can't even be looked at is a failed save. Anything else is a refusal.
-    return if e is io.Error(_) { io.report(1, lost_race) } else { 1 }
-  }
-
-  if options.envelope is some(file) {
-    envelope.check(file.path(), path) catch e { return io.report(1, "derby: {e}") }
-  }
-
-  destination.write(path, sound) catch e {
+  found = {
+    if destination.clash() is some(complaint) { return io.report(1, "derby: {complaint}") }
+    destination.outlet()
+  } catch e {
     Log.line("derby: {e}")
     return io.report(1, lost_race)
   }
 
-  card = report.Card { number: seed, cubes: racers, saved_as: name }
+  if options.envelope is some(file) {
+    envelope.check(file.path(), destination.path) catch e { return io.report(1, "derby: {e}") }
+  }
+
+  {
+    found.check()
+    found.write(sound)
+  } catch e {
+    Log.line("derby: {e}")
+    return io.report(1, lost_race)
+  }
+
+  card = report.Card { number: seed, cubes: racers, saved_as: destination.name }
   if options.envelope is some(file) {
     in_full = report.printout(derby, card, no_spoilers: false)
-    envelope.seal(file.path(), path, "{in_full}\n") catch e {
+    envelope.seal(file.path(), destination.path, "{in_full}\n") catch e {
       Log.line("derby: {e}")
       Log.line(envelope.stale_warning)
       return io.report(1, lost_race)
@@ -271,7 +272,7 @@ fn main() -> u8 {
 
   sealed = report.Card { ..card, sealed_in: options.envelope?.text() }
   printout = report.printout(derby, sealed, options.no_spoilers)
-  if destination != :standard_output {
+  if not destination.is_standard_output() {
     Console.print(printout)
   } else if Stderr.write("{printout}\n") is :failed(_) {
     return 1  // The printout was lost, and there's nowhere left to say so.
