@@ -31,10 +31,6 @@ pub fn check(path: Path, sound: Path) {
   replacing.check(path)
 }
 
-// What to say if `seal` fails, since any old envelope then tells another race than the sound.
-pub const stale_warning: LogLine =
-  "The sound is new, but its envelope wasn't saved. Don't send an old one with it."
-
 // Replaces the envelope, whole or not at all, once the sound has been written.
 pub fn seal(path: Path, sound: Path, result_text: Str) {
   // Two names for a new file can only be seen to be one now that the sound has made it.

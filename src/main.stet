@@ -11,6 +11,7 @@ import ./melt
 import ./outlet { Destination }
 import ./race
 import ./report
+import ./saving
 import ./soundtrack
 import ./wav
 
@@ -162,12 +163,12 @@ fn main() -> u8 {
         and Console.print never called
         and Stderr.write never called
         and Log.line.calls.size >= 2
-        and Log.line.calls[Log.line.calls.size - 1].args.s == report.lost_race(derby, seed)
+        and Log.line.calls[Log.line.calls.size - 1].args.s == saving.lost_race(derby, seed)
     }
 
   // An envelope that fails after the sound gives a warning, as the error's second line.
   claim if envelope.seal failed _ {
-    Log.line.calls.size == 3 and Log.line.calls[1].args.s == envelope.stale_warning
+    Log.line.calls.size == 3 and Log.line.calls[1].args.s == saving.stale_warning
   }
 
   // Only a pipe is written bit by bit, so a file is still replaced whole or not at all.
@@ -239,35 +240,12 @@ fn main() -> u8 {
   prove is_the_sound(sound)  // Saying so once saves proving it for each way to write.
 
   destination = Destination(options.out)
-  lost_race = report.lost_race(derby, seed)
-  found = {
-    if destination.clash() is some(complaint) { return io.report(1, "derby: {complaint}") }
-    destination.outlet()
-  } catch e {
-    Log.line("derby: {e}")
-    return io.report(1, lost_race)
-  }
-
-  if options.envelope is some(file) {
-    envelope.check(file.path(), destination.path) catch e { return io.report(1, "derby: {e}") }
-  }
-
-  {
-    found.check()
-    found.write(sound)
-  } catch e {
-    Log.line("derby: {e}")
-    return io.report(1, lost_race)
-  }
-
   card = report.Card { number: seed, cubes: racers, saved_as: destination.name }
-  if options.envelope is some(file) {
-    in_full = report.printout(derby, card, no_spoilers: false)
-    envelope.seal(file.path(), destination.path, "{in_full}\n") catch e {
-      Log.line("derby: {e}")
-      Log.line(envelope.stale_warning)
-      return io.report(1, lost_race)
-    }
+  saving.save(sound, destination, options.envelope, () => {
+    "{report.printout(derby, card, no_spoilers: false)}\n"
+  }) catch failure {
+    failure.explain(derby, seed)
+    return 1
   }
 
   sealed = report.Card { ..card, sealed_in: options.envelope?.text() }

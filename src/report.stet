@@ -30,13 +30,8 @@ pub spec fn identifies(text: [u8], size: Int, number: Int, clause: Str) -> Bool 
 }
 
 // All that's needed to run a race again.
-fn title(race: Race, number: Int) -> Text {
+pub fn title(race: Race, number: Int) -> Text {
   "race {number}, {race.size()} corridors{form_clause(race.form)}"
-}
-
-// The last line of an error that has cost a race its printout.
-pub fn lost_race(race: Race, number: Int) -> LogLine {
-  system.unquoted_line("That was {title(race, number)}.")
 }
 
 fn racer(cubes: Cubes, ear: Ear, form: Form?) -> Text {
