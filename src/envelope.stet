@@ -1,8 +1,15 @@
 // The text file that a race's result is saved in, for friends to open afterward.
 import error
 import io
+import ./race { Race }
 import ./replacing
+import ./report { Card }
 import ./streams
+
+// What the race prints without --envelope and --no-spoilers.
+pub fn text(race: Race, card: Card) -> Text {
+  "{report.printout(race, Card { ..card, sealed_in: none }, no_spoilers: false)}\n"
+}
 
 // Fails unless the path leads to an ordinary file that this run has no other use for, or to
 // nothing yet.

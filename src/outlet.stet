@@ -34,6 +34,10 @@ pub fn Destination.clash(self) -> LogLine? {
 pub type Outlet = file(Path) | pipe(Path) | standard_output
 
 pub fn Destination.outlet(self) -> Outlet {
+  claim if succeeds {
+    (result == :standard_output) == (@name == "/dev/stdout" or @name == "/dev/fd/1")
+  }
+
   if @is_standard_output() { return :standard_output }
   if io.stat(@path)?.kind == :pipe { :pipe(@path) } else { :file(@path) }
 }

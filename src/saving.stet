@@ -4,37 +4,29 @@ import system
 import ./envelope
 import ./outlet { Destination }
 import ./race { Race }
-import ./report
+import ./report { Card }
 
-// What has gone wrong, which decides what an error says after its first line.
-pub type Mishap =
-  | refused        // The files weren't tried, since one of them can't go where it was sent.
-  | sound_lost     // The sound wasn't all written.
-  | envelope_lost  // The sound was written, but its envelope wasn't saved.
+// Each case holds the reason. Which case it is decides what the error goes on to say.
+pub type Failure =
+  | refused(LogLine)        // A file can't go where it was sent, so nothing was written.
+  | sound_lost(LogLine)     // The sound wasn't all written.
+  | envelope_lost(LogLine)  // The sound was written, but its envelope wasn't saved.
 
-pub data Failure { mishap: Mishap, reason: LogLine }
-
-fn attempt<T, E: Shown>(mishap: Mishap, step: fn() -> T fails E) -> T {
-  step() catch e { fail Failure { mishap, reason: "{e}" } }
-}
-
-// Makes all the checks that it can before it writes anything. The envelope's text is asked for only
-// once the sound is out, since the chances in it take a while to work out.
-pub fn save(sound: [u8], to: Destination, envelope_file: cli.File?, result_text: fn() -> Text) {
-  if attempt(:sound_lost, () => to.clash()) is some(reason) {
-    fail Failure { mishap: :refused, reason }
+// Makes all the checks that it can before it writes anything.
+pub fn save(sound: [u8], to: Destination, envelope_file: cli.File?, race: Race, card: Card) {
+  clash = to.clash() catch e { fail Failure.sound_lost("{e}") }
+  if clash is some(reason) { fail Failure.refused(reason) }
+  outlet = to.outlet() catch e { fail Failure.sound_lost("{e}") }
+  if envelope_file is some(file) {
+    envelope.check(file.path(), to.path) catch e { fail Failure.refused("{e}") }
   }
 
-  found = attempt(:sound_lost, () => to.outlet())
+  outlet.check() catch e { fail Failure.sound_lost("{e}") }
+  outlet.write(sound) catch e { fail Failure.sound_lost("{e}") }
   if envelope_file is some(file) {
-    attempt(:refused, () => envelope.check(file.path(), to.path))
-  }
-
-  attempt(:sound_lost, () => found.check())
-
-  attempt(:sound_lost, () => found.write(sound))
-  if envelope_file is some(file) {
-    attempt(:envelope_lost, () => envelope.seal(file.path(), to.path, result_text()))
+    envelope.seal(file.path(), to.path, envelope.text(race, card)) catch e {
+      fail Failure.envelope_lost("{e}")
+    }
   }
 }
 
@@ -48,7 +40,10 @@ pub fn lost_race(race: Race, number: Int) -> LogLine {
 }
 
 pub fn Failure.explain(self, race: Race, number: Int) {
-  Log.line("derby: {@reason}")
-  if @mishap == :envelope_lost { Log.line(stale_warning) }
-  if @mishap != :refused { Log.line(lost_race(race, number)) }
+  match self {
+    :refused(reason) | :sound_lost(reason) | :envelope_lost(reason) => Log.line("derby: {reason}")
+  }
+
+  if self is :envelope_lost(_) { Log.line(stale_warning) }
+  if self is not :refused(_) { Log.line(lost_race(race, number)) }
 }
