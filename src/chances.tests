@@ -51,7 +51,7 @@ test "at each doorway, the chances are exactly those of the routes that fit what
     legs = from_seed(size, seed, form).legs
     for run in 0..=size {
       heard = legs[..run].map(leg => leg.corridor.floor)
-      lead = legs[..run].last()?.entry.lead()
+      lead = legs[..run].last()?.entry.lead
       signed = lead.map(held => if held.leader == :left { held.gap } else { -held.gap }) else 0
       var won = 0, total = 0
       for route, count in possible {

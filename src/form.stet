@@ -1,7 +1,7 @@
 // The cubes' form: the floors that each is best on, and how leads change in a race on form. The
 // race and its chances both go by these rules.
 import ./hotel { Floor }
-import ./race { Ear, Gap, Lead }
+import ./race { Ear, Gap, Lead, drip }
 
 // `owners` has a place for each floor, so the cubes can't share one.
 pub type Form { owners: [Ear?; 4] } where is_fair_share(owners)
@@ -43,9 +43,9 @@ pub Form is FromText {
 
 // Returns the lead once this cube has gained a step. There's no lead before the first corridor.
 pub fn after_gain(before: Lead?, gainer: Ear) -> Lead {
-  lead = before else return Lead { leader: gainer, gap: 1 }
+  lead = before else return drip(gainer)
   if gainer == lead.leader { return Lead { ..lead, gap: min(lead.gap + 1, 3) } }
-  if lead.gap == 1 { Lead { leader: gainer, gap: 1 } } else { Lead { ..lead, gap: lead.gap - 1 } }
+  if lead.gap == 1 { drip(gainer) } else { Lead { ..lead, gap: lead.gap - 1 } }
 }
 
 // How many times in six a lead is lost after the last doorway.

@@ -24,20 +24,25 @@ pub type Gap = Int where 1 <= it <= 3
 
 pub data Lead { leader: Ear, gap: Gap }
 
+// A cube that starts first or takes the lead has it by the narrowest gap.
+pub fn drip(leader: Ear) -> Lead { Lead { leader, gap: 1 } }
+
+pub fn Lead.swapped(self) -> Lead { Lead { ..self, leader: @leader.other } }
+
 // How the two cubes pass one point of the course. The leader gets there at the tick `at`.
-pub data Standing { leader: Ear, at: Int, gap: Gap }
+pub data Standing { lead: Lead, at: Int }
 
 pub fn Standing.tick(self, ear: Ear) -> Int {
   // The claims about time rest on this, so it has its own: the leader is first, by its lead.
-  claim (result == @at) == (ear == @leader)
-  claim ear == @leader or result - @at == 4 * @gap
+  claim (result == @at) == (ear == @lead.leader)
+  claim ear == @lead.leader or result - @at == 4 * @lead.gap
 
-  if ear == @leader { @at } else { @at + @gap * eighth }
+  if ear == @lead.leader { @at } else { @at + @lead.gap * eighth }
 }
 
-pub fn Standing.lead(self) -> Lead { Lead { leader: @leader, gap: @gap } }
-
 fn Standing.after(self, ticks: Int) -> Standing { Standing { ..self, at: @at + ticks } }
+
+fn Standing.swapped(self) -> Standing { Standing { ..self, lead: @lead.swapped() } }
 
 // Both cubes' run through one corridor, and the doorway at its far end.
 pub data Leg {
@@ -88,7 +93,7 @@ pub type Race {
   claim if @form is some(form) {
     @legs.size > 0
       and goes_by_form(@legs, form)
-      and may_finish(@legs[@legs.size - 1].entry, @finish)
+      and may_finish(@legs[@legs.size - 1].entry.lead, @finish.lead)
   }
 
 pub fn Race.size(self) -> HotelSize { @legs.size }
@@ -97,23 +102,26 @@ pub fn Race.winner(self) -> Ear {
   // The winner reaches the bucket at least an eighth note before the other cube.
   claim @finish.tick(result) + eighth <= @finish.tick(result.other)
 
-  @finish.leader
+  @finish.lead.leader
 }
 
-// Decides how the cubes go on from a doorway. They change places or distance only because one of
+// The cubes go on from a doorway with this lead. They change places or distance only because one of
 // them skids there for a while, so no corridor's rhythm is ever stretched or cut short.
-fn jostle(ready: Standing, edit rng: random.Rng) -> Standing {
+fn go_on(ready: Standing, lead: Lead) -> Standing {
+  claim result.lead == lead
+
   // Neither cube goes on before it's ready, and one of them isn't held up at all.
   claim every ear: Ear { result.tick(ear) >= ready.tick(ear) }
   claim result.tick(:left) == ready.tick(:left) or result.tick(:right) == ready.tick(:right)
 
-  // The narrower a lead, the likelier it is to be lost.
-  if rng.below(ready.gap + 2) == 0 {
-    return Standing { leader: ready.leader.other, at: ready.tick(ready.leader.other), gap: 1 }
-  }
+  at = max(ready.tick(lead.leader), ready.tick(lead.leader.other) - lead.gap * eighth)
+  Standing { lead, at }
+}
 
-  gap: Gap = 1 + rng.below(3)
-  Standing { ..ready, at: ready.at + max(ready.gap - gap, 0) * eighth, gap }
+// Draws the lead after a doorway. The narrower one is, the likelier it is to be lost.
+fn jostle(lead: Lead, edit rng: random.Rng) -> Lead {
+  if rng.below(lead.gap + 2) == 0 { return drip(lead.leader.other) }
+  Lead { ..lead, gap: 1 + rng.below(3) }
 }
 
 // A doorway favors neither ear: with the cubes swapped, the same luck gives the swapped outcome.
@@ -121,8 +129,9 @@ pub fn jostles_evenly(ready: Standing, rng: random.Rng) -> Bool {
   claim result
 
   var luck = rng, same_luck = rng
-  swapped = jostle(Standing { ..ready, leader: ready.leader.other }, edit same_luck)
-  jostle(ready, edit luck) == Standing { ..swapped, leader: swapped.leader.other }
+  mirror = ready.swapped()
+  go_on(ready, jostle(ready.lead, edit luck))
+    == go_on(mirror, jostle(mirror.lead, edit same_luck)).swapped()
 }
 
 // The first rumble lets the floors' cycle come around and start again, and then one comes every
@@ -182,10 +191,10 @@ spec fn rumbles_when_due(legs: [Leg], size: Int) -> Bool {
 spec fn is_in_time(next: Standing, passed: Int, size: Int, is_on_form: Bool) -> Bool {
   rumbles = max(min(passed, size - 2) - 3, 0) / 3
   eighths_lost = if is_on_form {
-    is_making_up = rumbles > 0 and next.gap > passed - 3 * rumbles - 2
-    passed + rumbles - (next.gap - 1) + if is_making_up { 1 } else { 0 }
+    is_making_up = rumbles > 0 and next.lead.gap > passed - 3 * rumbles - 2
+    passed + rumbles - (next.lead.gap - 1) + if is_making_up { 1 } else { 0 }
   } else {
-    (3 * passed + 5 * rumbles + 1 - next.gap * (next.gap - 1) / 2) / 2
+    (3 * passed + 5 * rumbles + 1 - next.lead.gap * (next.lead.gap - 1) / 2) / 2
   }
 
   next.at <= 48 + 72 * passed + 32 * rumbles + 4 * eighths_lost
@@ -216,7 +225,7 @@ spec fn is_over_by(leg: Leg, next: Standing) -> Bool {
 fn pass_through(entry: Standing, rumbles: Bool) -> (Int?, Standing) {
   ready = entry.after(corridor_ticks + doorway_ticks)
   if not rumbles { return (none, ready) }
-  both_out = ready.tick(ready.leader.other)
+  both_out = ready.tick(ready.lead.leader.other)
   (both_out, Standing { ..ready, at: both_out + rumble_ticks })
 }
 
@@ -226,7 +235,9 @@ fn run(layout: [Corridor], leader: Ear, edit rng: random.Rng) -> Race {
   proved require every corridor in layout { layout.count_of(corridor) == 1 }
   claim result.layout == layout and result.form is none
 
-  var next = Standing { leader, at: starting_tick, gap: 1 }, ahead = copy layout, legs = List<Leg>()
+  var next = Standing { lead: drip(leader), at: starting_tick }
+  var ahead = copy layout
+  var legs = List<Leg>()
   while not ahead.is_empty() {
     invariant is_permutation(legs.map(leg => leg.corridor) + ahead, layout)
     invariant ahead == if legs.size == 0 { layout } else { legs[legs.size - 1].ahead }
@@ -244,7 +255,7 @@ fn run(layout: [Corridor], leader: Ear, edit rng: random.Rng) -> Race {
     (rumble, ready) = pass_through(next, is_rumble_due(legs.size + 1, ahead.size))
     if rumble is not none { reshuffle(edit ahead, edit rng) }
     legs.push(Leg { corridor, entry: next, rumble, ahead })
-    next = jostle(ready, edit rng)
+    next = go_on(ready, jostle(next.lead, edit rng))
   }
 
   Race { layout, legs, finish: next.after(home_straight_ticks), form: none }
@@ -259,24 +270,14 @@ fn gainer(form: Form, corridor: Corridor, edit rng: random.Rng) -> Ear {
   form.owner(corridor.floor) else toss(edit rng)
 }
 
-// The cubes go on with this lead, once one of them has skidded for as long as that takes.
-fn go_on(ready: Standing, lead: Lead) -> Standing {
-  claim result.leader == lead.leader and result.gap == lead.gap
-  claim every ear: Ear { result.tick(ear) >= ready.tick(ear) }
-  claim result.tick(:left) == ready.tick(:left) or result.tick(:right) == ready.tick(:right)
-
-  at = max(ready.tick(lead.leader), ready.tick(lead.leader.other) - lead.gap * eighth)
-  Standing { leader: lead.leader, at, gap: lead.gap }
-}
-
 // How many steps a cube is ahead, which is negative if it's behind.
-spec fn steps_ahead(standing: Standing, ear: Ear) -> Int {
-  if standing.leader == ear { standing.gap } else { -standing.gap }
+spec fn steps_ahead(lead: Lead, ear: Ear) -> Int {
+  if lead.leader == ear { lead.gap } else { -lead.gap }
 }
 
 // A cube has gained a step, and not on its rival's floor. It goes straight from a drip behind to a
 // drip ahead, and no further than a puddle.
-spec fn is_gain(before: Standing, after: Standing, corridor: Corridor, form: Form) -> Bool {
+spec fn is_gain(before: Lead, after: Lead, corridor: Corridor, form: Form) -> Bool {
   any ear: Ear {
     steps = steps_ahead(before, ear)
     form.owner(corridor.floor) != ear.other
@@ -284,19 +285,19 @@ spec fn is_gain(before: Standing, after: Standing, corridor: Corridor, form: For
   }
 }
 
-spec fn is_first_gain(entry: Standing, corridor: Corridor, form: Form) -> Bool {
-  entry.gap == 1 and form.owner(corridor.floor) != entry.leader.other
+spec fn is_first_gain(lead: Lead, corridor: Corridor, form: Form) -> Bool {
+  lead.gap == 1 and form.owner(corridor.floor) != lead.leader.other
 }
 
 spec fn goes_by_form(legs: [Leg], form: Form) -> Bool {
-  (legs.size == 0 or is_first_gain(legs[0].entry, legs[0].corridor, form))
+  (legs.size == 0 or is_first_gain(legs[0].entry.lead, legs[0].corridor, form))
     and every i in 1..legs.size {
-      is_gain(legs[i - 1].entry, legs[i].entry, legs[i].corridor, form)
+      is_gain(legs[i - 1].entry.lead, legs[i].entry.lead, legs[i].corridor, form)
     }
 }
 
 // The last margin stands, or else it was less than a puddle and the other cube wins by a drip.
-spec fn may_finish(last: Standing, finish: Standing) -> Bool {
+spec fn may_finish(last: Lead, finish: Lead) -> Bool {
   if finish.leader == last.leader {
     finish.gap == last.gap
   } else {
@@ -319,7 +320,7 @@ fn run_on_form(route: Race, form: Form, edit rng: random.Rng) -> Race {
   claim is_same_route(result.legs, route.legs)
 
   leader = gainer(form, route.legs[0].corridor, edit rng)
-  var next = Standing { leader, at: starting_tick, gap: 1 }, legs = List<Leg>()
+  var next = Standing { lead: drip(leader), at: starting_tick }, legs = List<Leg>()
   for i, leg in route.legs {
     invariant is_same_route(legs, route.legs[..i])
     invariant starting_tick == if i == 0 { next.at } else { legs[0].entry.at }
@@ -328,21 +329,21 @@ fn run_on_form(route: Race, form: Form, edit rng: random.Rng) -> Race {
     invariant is_in_time(next, i, route.legs.size, is_on_form: true)
     invariant goes_by_form(legs, form)
     invariant if i == 0 {
-      is_first_gain(next, route.legs[0].corridor, form)
+      is_first_gain(next.lead, route.legs[0].corridor, form)
     } else if i < route.legs.size {
-      is_gain(legs[i - 1].entry, next, route.legs[i].corridor, form)
+      is_gain(legs[i - 1].entry.lead, next.lead, route.legs[i].corridor, form)
     } else {
-      may_finish(legs[i - 1].entry, next)
+      may_finish(legs[i - 1].entry.lead, next.lead)
     }
 
     (rumble, ready) = pass_through(next, leg.rumble is not none)
     legs.push(Leg { ..leg, entry: next, rumble })
     lead = if route.legs.get(i + 1) is some(coming) {
-      after_gain(next.lead(), gainer(form, coming.corridor, edit rng))
-    } else if rng.below(6) < upsets_in_six(next.gap) {
-      Lead { leader: next.leader.other, gap: 1 }
+      after_gain(next.lead, gainer(form, coming.corridor, edit rng))
+    } else if rng.below(6) < upsets_in_six(next.lead.gap) {
+      drip(next.lead.leader.other)
     } else {
-      next.lead()
+      next.lead
     }
 
     next = go_on(ready, lead)

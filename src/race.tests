@@ -16,7 +16,7 @@ fn sample() -> List<Race> { List.filled_by(sample_size, seed => from_seed(15, se
 test "neither ear has the edge, and nor does the cube that starts first" {
   races = sample()
   expect 930 <= races.count(race => race.winner() == :left) <= 1070
-  expect 930 <= races.count(race => race.winner() == race.legs[0].entry.leader) <= 1070
+  expect 930 <= races.count(race => race.winner() == race.legs[0].entry.lead.leader) <= 1070
 }
 
 // Counting wins would miss an edge of a few percent. This leaves only the toss for who starts.
@@ -24,12 +24,8 @@ test "if the other cube starts first, the race is its mirror image" (size: Hotel
   var luck = random.new(seed), same_luck = random.new(seed)
   race = run(Corridor.all[..size], :left, edit luck)
   mirror = run(Corridor.all[..size], :right, edit same_luck)
-  expect mirror.legs == race.legs.map(leg => Leg { ..leg, entry: swapped(leg.entry) })
-  expect mirror.finish == swapped(race.finish)
-}
-
-fn swapped(standing: Standing) -> Standing {
-  Standing { ..standing, leader: standing.leader.other }
+  expect mirror.legs == race.legs.map(leg => Leg { ..leg, entry: leg.entry.swapped() })
+  expect mirror.finish == race.finish.swapped()
 }
 
 // Chance alone would stray by about 110 times in these 60,000.
@@ -37,14 +33,14 @@ test "a drip is lost one time in three, a splash one in four and a puddle one in
   (gap, expected) = each((1, 20_000), (2, 15_000), (3, 12_000))
   var rng = random.new(0), lost = 0
   for _ in 0..60_000 {
-    if jostle(Standing { leader: :left, at: 0, gap }, edit rng).leader == :right { lost += 1 }
+    if jostle(Lead { leader: :left, gap }, edit rng).leader == :right { lost += 1 }
   }
 
   expect (lost - expected).abs() < 400
 }
 
 test "the leader at the last doorway is the favorite, but no certainty" {
-  held_on = sample().count(race => race.winner() == race.legs[14].doorway().leader)
+  held_on = sample().count(race => race.winner() == race.legs[14].doorway().lead.leader)
   expect sample_size * 55 / 100 <= held_on <= sample_size * 80 / 100
 }
 
@@ -115,8 +111,8 @@ fn rung(standing: Standing) -> Int {
 
 // Works out who gained going into each corridor, from the leads alone.
 fn gains(race: Race) -> List<Ear> {
-  expect race.legs[0].entry.gap == 1
-  var found: List<Ear> = [race.legs[0].entry.leader]
+  expect race.legs[0].entry.lead.gap == 1
+  var found: List<Ear> = [race.legs[0].entry.lead.leader]
   for i in 1..race.legs.size {
     (before, after) = (rung(race.legs[i - 1].entry), rung(race.legs[i].entry))
     expect after == min(before + 1, 5) or after == max(before - 1, 0)
@@ -151,7 +147,9 @@ test "on nobody's floor, each toss is fair and fresh" {
 test "on form, the last drip is lost one time in three, a splash one in six and a puddle never" {
   races = List.filled_by(6000, seed => from_seed(10, seed, named("boards,stairs")))
   for (gap, share) in [(1, 1.0 / 3.0), (2, 1.0 / 6.0), (3, 0.0)] {
-    ends = races.map(race => (race.legs[9].doorway(), race.finish)).filter(end => end.0.gap == gap)
+    ends = races
+      .map(race => (race.legs[9].doorway().lead, race.finish.lead))
+      .filter(end => end.0.gap == gap)
     upsets = ends.count(((last, finish)) => finish.leader != last.leader)
     expect ends.size > 1000 and (F64(upsets) / F64(ends.size) - share).abs() < 0.03
     expect gap < 3 or upsets == 0
@@ -179,18 +177,21 @@ test "a race's number and form give the race that they always have" {
 // Every way that the cubes could go on from a doorway. Without form, 200 draws find all four.
 fn ways_on(ready: Standing, is_on_form: Bool, is_last: Bool) -> List<Standing> {
   var rng = random.new(0)
-  if not is_on_form { return List.filled_by(200, _ => jostle(ready, edit rng)) }
-  if not is_last {
-    return Ear.all.map(ear => go_on(ready, after_gain(ready.lead(), ear)))
+  if not is_on_form {
+    return List.filled_by(200, _ => go_on(ready, jostle(ready.lead, edit rng)))
   }
 
-  upset = go_on(ready, Lead { leader: ready.leader.other, gap: 1 })
-  if upsets_in_six(ready.gap) > 0 { [ready, upset] } else { [ready] }
+  if not is_last {
+    return Ear.all.map(ear => go_on(ready, after_gain(ready.lead, ear)))
+  }
+
+  upset = go_on(ready, drip(ready.lead.leader.other))
+  if upsets_in_six(ready.lead.gap) > 0 { [ready, upset] } else { [ready] }
 }
 
 test "the slowest way through a hotel ends just at the latest finish" {
   (size, is_on_form) = (each(8..=24), each(false, true))
-  var standings = Set.of([Standing { leader: :left, at: starting_tick, gap: 1 }])
+  var standings = Set.of([Standing { lead: drip(:left), at: starting_tick }])
   for passed in 1..=size {
     standings = Set.of(standings.keys().flat_map(entry => {
       (_, ready) = pass_through(entry, is_rumble_due(passed, size - passed))

@@ -55,7 +55,7 @@ fn quote(race: Race, cubes: Cubes, doorways: Int) -> Text? {
   form = try race.form
   heard = race.legs[..doorways]
   floors = heard.map(leg => leg.corridor.floor)
-  match chances.after(race.size(), form, floors, heard.last()?.entry.lead()).odds() {
+  match chances.after(race.size(), form, floors, heard.last()?.entry.lead).odds() {
     :evens => "evens"
     :favorite(ear, percent) => "{cubes.name(ear)} {percent}%"
   }
@@ -67,7 +67,7 @@ pub proof fn gives_nothing_away(one: Race, other: Race, cubes: Cubes, doorways: 
   require 0 <= doorways <= one.legs.size
   require every i in 0..doorways {
     one.legs[i].corridor.floor == other.legs[i].corridor.floor
-      and one.legs[i].entry.lead() == other.legs[i].entry.lead()
+      and one.legs[i].entry.lead == other.legs[i].entry.lead
   }
 
   claim quote(one, cubes, doorways) == quote(other, cubes, doorways)
@@ -81,14 +81,14 @@ pub spec fn announces(text: [u8], cubes: Cubes, ear: Ear, gap: Gap) -> Bool {
 
 // Lists who led at each doorway, and ends with the winner.
 pub fn commentary(race: Race, cubes: Cubes) -> Text {
-  claim announces(result, cubes, race.winner(), race.finish.gap)
+  claim announces(result, cubes, race.winner(), race.finish.lead.gap)
 
   var lines = List<Text>()
   for i, leg in race.legs {
     place = "{leg.corridor.title} ({leg.corridor.floor.name})"
-    doorway = leg.doorway()
+    lead = leg.doorway().lead
     odds = if quote(race, cubes, i + 1) is some(quoted) { " ({quoted})" } else { "" }
-    lines.push("{place.pad_end(26)}{cubes.name(doorway.leader)} by {margin(doorway.gap)}{odds}")
+    lines.push("{place.pad_end(26)}{cubes.name(lead.leader)} by {margin(lead.gap)}{odds}")
     if leg.rumble is not none {
       lines.push(
         "  ~ The ice machine rumbles, and the last {leg.ahead.size} corridors change order. ~"
@@ -97,7 +97,9 @@ pub fn commentary(race: Race, cubes: Cubes) -> Text {
   }
 
   winner = race.winner()
-  lines.push("\n{cubes.name(winner)} wins by {margin(race.finish.gap)}, in the {winner.name} ear!")
+  lines.push(
+    "\n{cubes.name(winner)} wins by {margin(race.finish.lead.gap)}, in the {winner.name} ear!"
+  )
   lines.join("\n")
 }
 
@@ -110,7 +112,7 @@ fn file_line(label: Str, name: Str) -> Text {
 // All that's printed about a race, once its sound and any envelope have been saved.
 pub fn printout(race: Race, card: Card, no_spoilers: Bool) -> Text {
   claim identifies(result, race.size(), card.number, form_clause(race.form))
-  claim no_spoilers or announces(result, card.cubes, race.winner(), race.finish.gap)
+  claim no_spoilers or announces(result, card.cubes, race.winner(), race.finish.lead.gap)
 
   ending = if not no_spoilers {
     commentary(race, card.cubes)

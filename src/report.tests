@@ -82,7 +82,7 @@ test "races that go alike up to a doorway show the same chances up to there" {
     doorways = lines.filter(line => line.ends_with(")"))
     var story = ""
     for i, leg in race.legs {
-      story.add("{leg.corridor.floor} {leg.doorway().lead()} ")
+      story.add("{leg.corridor.floor} {leg.doorway().lead} ")
       odds = doorways[i].cut_last('(').1 else panic("the line has no chances")
       if i >= 9 and shown.has(story) { repeats_after_rumbles += 1 }
       expect shown.get_or_insert(story, odds) == odds

@@ -136,7 +136,7 @@ fn leg_notes(leg: Leg, ear: Ear, tune: Tune, form: Form?) -> List<Note> {
   doorway = leg.doorway()
   is_halved = form?.owner(leg.corridor.floor) == ear.other
   corridor_notes(leg.corridor, leg.entry.tick(ear), is_halved)
-    + flourish(tune, doorway.tick(ear), is_leading: doorway.leader == ear)
+    + flourish(tune, doorway.tick(ear), is_leading: doorway.lead.leader == ear)
 }
 
 // A drum roll that swells from the last doorway to the bucket.

@@ -118,7 +118,7 @@ test "at each doorway the leader clinks first and louder, and adds the octave" (
   left = flourishes(part(derby, :left, "Chip"))
   right = flourishes(part(derby, :right, "Berg"))
   for i, leg in derby.legs {
-    (ahead, behind) = match leg.entry.leader {
+    (ahead, behind) = match leg.entry.lead.leader {
       :left => (left[i + 1], right[i + 1])
       :right => (right[i + 1], left[i + 1])
     }

@@ -63,7 +63,7 @@ pub proof fn every_rhythm_has_an_accent() { claim has_accents }
 
 // When a cube enters a leg's corridor, and when it has left the doorway and any rumble is over.
 spec fn entry_of(leg: Leg, ear: Ear) -> Int {
-  leg.entry.at + if ear == leg.entry.leader { 0 } else { 4 * leg.entry.gap }
+  leg.entry.at + if ear == leg.entry.lead.leader { 0 } else { 4 * leg.entry.lead.gap }
 }
 
 spec fn end_of(leg: Leg, ear: Ear) -> Int {
