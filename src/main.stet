@@ -4,12 +4,12 @@ part main_terms
 import cli
 import file_changes
 import io
-import random
 import ./cubes { Cubes }
 import ./envelope
 import ./form { Form }
 import ./hotel
 import ./knock
+import ./luck
 import ./melt
 import ./outlet { Destination, Outlet }
 import ./race { Race }
@@ -68,7 +68,7 @@ fn main() -> u8 {
 
 // Returns the race as a WAV file.
 fn record(derby: Race, number: Seed, cubes: Cubes, tempo: melt.Tempo) -> List<u8> {
-  var grain = random.stream(number, 1)
+  var grain = luck.for_grain(number)
   knocks = soundtrack.knocks(derby, cubes, tempo, edit grain)
   wav.encode(knock.render(knocks), soundtrack.length(derby.size(), tempo, derby.form))
 }

@@ -1,4 +1,5 @@
 // These tests run the real main on a simulated machine.
+import random
 import server/scenarios { read_file, read_file_bytes, run_command, write_file }
 import ./sample_forms
 

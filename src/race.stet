@@ -6,6 +6,7 @@
 import random
 import ./form { Form, after_gain, upsets_in_six }
 import ./hotel { Corridor, HotelSize }
+import ./luck
 
 pub const eighth = 4
 pub const beat = 8
@@ -128,10 +129,10 @@ fn jostle(lead: Lead, edit rng: random.Rng) -> Lead {
 pub fn jostles_evenly(ready: Standing, rng: random.Rng) -> Bool {
   claim result
 
-  var luck = rng, same_luck = rng
+  var draws = rng, same_draws = rng
   mirror = ready.swapped()
-  go_on(ready, jostle(ready.lead, edit luck))
-    == go_on(mirror, jostle(mirror.lead, edit same_luck)).swapped()
+  go_on(ready, jostle(ready.lead, edit draws))
+    == go_on(mirror, jostle(mirror.lead, edit same_draws)).swapped()
 }
 
 // The first rumble lets the floors' cycle come around and start again, and then one comes every
@@ -358,16 +359,15 @@ pub fn from_seed(size: HotelSize, seed: Int, form: Form? = none) -> Race {
   claim is_permutation(result.layout, Corridor.all[..size])
   claim result.form == form and result.size() == size
 
-  var rng = random.new(seed)
+  var rng = luck.for_race(seed)
   layout = hotel.opening_layout(size, edit rng)
   leader = toss(edit rng)
   plain = run(layout, leader, edit rng)
   chosen = form else return plain
 
-  // Jostling and reshuffling draw on one stream, so only the whole plain race gives the route. The
-  // tosses have a stream of their own, which says nothing about it. Stream 1 is the sound's grain.
-  var luck = random.stream(seed, 2)
-  run_on_form(plain, chosen, edit luck)
+  // Jostling and reshuffling draw on one stream, so only the whole plain race gives the route.
+  var tosses = luck.for_form(seed)
+  run_on_form(plain, chosen, edit tosses)
 }
 
 pub proof fn form_keeps_the_route(size: HotelSize, seed: Int, form: Form) {

@@ -21,9 +21,9 @@ test "neither ear has the edge, and nor does the cube that starts first" {
 
 // Counting wins would miss an edge of a few percent. This leaves only the toss for who starts.
 test "if the other cube starts first, the race is its mirror image" (size: HotelSize, seed: u32) {
-  var luck = random.new(seed), same_luck = random.new(seed)
-  race = run(Corridor.all[..size], :left, edit luck)
-  mirror = run(Corridor.all[..size], :right, edit same_luck)
+  var draws = random.new(seed), same_draws = random.new(seed)
+  race = run(Corridor.all[..size], :left, edit draws)
+  mirror = run(Corridor.all[..size], :right, edit same_draws)
   expect mirror.legs == race.legs.map(leg => Leg { ..leg, entry: leg.entry.swapped() })
   expect mirror.finish == race.finish.swapped()
 }
