@@ -6,7 +6,8 @@
 import big { Integer }
 import ./form { Form, after_gain, upsets_in_six }
 import ./hotel { Corridor, Floor, HotelSize }
-import ./race { Ear, Lead, is_rumble_due }
+import ./race { Ear, Lead }
+import ./route { is_rumble_due }
 
 // The number of ways in which each cube wins. In the largest hotel, they can pass 2^170.
 pub data Chances { left: Integer, right: Integer }
@@ -92,9 +93,10 @@ fn Position.with_first(take self, floor: Floor) -> Position {
   self
 }
 
-// This has to agree with `reshuffle` in race.stet. A fair shuffle begins with a run of the expected
-// floor, which may be empty, and then has a surprise. The surprise is swapped to the front, so the
-// run comes right after it. That makes the expected floor likelier than its share to come second.
+// This has to agree with `reshuffle` in route.stet. A fair shuffle begins with a run of the
+// expected floor, which may be empty, and then has a surprise. The surprise is swapped to the
+// front, so the run comes right after it. That makes the expected floor likelier than its share to
+// come second.
 fn shuffle(gathered: Position) -> Branches {
   expected = gathered.settled[0]
   var run = Position { ..gathered, settled: [] }, runs = 1, branches = Branches()

@@ -7,6 +7,7 @@ import random
 import ./form { Form, after_gain, upsets_in_six }
 import ./hotel { Corridor, HotelSize }
 import ./luck
+import ./route { is_rumble_due, reshuffle, rumbles_by }
 
 pub const eighth = 4
 pub const beat = 8
@@ -135,29 +136,6 @@ pub fn jostles_evenly(ready: Standing, rng: random.Rng) -> Bool {
     == go_on(mirror, jostle(mirror.lead, edit same_draws)).swapped()
 }
 
-// The first rumble lets the floors' cycle come around and start again, and then one comes every
-// few corridors, while there are still two to swap.
-pub fn is_rumble_due(corridors_run: Int, corridors_ahead: Int) -> Bool {
-  corridors_run >= 6 and corridors_run % 3 == 0 and corridors_ahead >= 2
-}
-
-// Shuffles the corridors so that the change is heard at once: the next one is never the one that
-// was expected, and it has another floor if there is one.
-fn reshuffle(edit ahead: List<Corridor>, edit rng: random.Rng) {
-  require ahead.size >= 2
-  claim is_permutation(ahead, old ahead)
-  claim ahead[0] != (old ahead)[0]
-  claim ahead[0].floor != (old ahead)[0].floor
-    or every corridor in ahead { corridor.floor == ahead[0].floor }
-
-  expected = ahead[0]
-  rng.shuffle(edit ahead)
-  surprise = ahead.find_where(corridor => corridor.floor != expected.floor)
-    else ahead.find_where(corridor => corridor != expected)
-    else panic("a hotel has no corridor twice")
-  ahead.swap(0, surprise)
-}
-
 // The start leaves a bar and a half free, for the cubes to introduce themselves.
 const starting_tick = bar + bar / 2
 
@@ -170,7 +148,7 @@ const home_straight_ticks = bar / 2
 // before a rumble. On form, that comes to at most one for each doorway and each rumble. Without
 // form, a puddle can be lost at every second doorway, and waited for at every rumble.
 pub fn latest_finish(size: Int, is_on_form: Bool) -> Int {
-  rumbles = max(size - 5, 0) / 3
+  rumbles = rumbles_by(size, size)
   eighths_lost = if is_on_form { size + rumbles } else { (3 * size + 5 * rumbles + 1) / 2 }
   starting_tick
     + size * (corridor_ticks + doorway_ticks)
@@ -190,7 +168,7 @@ spec fn rumbles_when_due(legs: [Leg], size: Int) -> Bool {
 // more to lose, so it has to be earlier. On form, a wait for a wide lead at a rumble is made up for
 // only over the next two doorways.
 spec fn is_in_time(next: Standing, passed: Int, size: Int, is_on_form: Bool) -> Bool {
-  rumbles = max(min(passed, size - 2) - 3, 0) / 3
+  rumbles = rumbles_by(passed, size)
   eighths_lost = if is_on_form {
     is_making_up = rumbles > 0 and next.lead.gap > passed - 3 * rumbles - 2
     passed + rumbles - (next.lead.gap - 1) + if is_making_up { 1 } else { 0 }
@@ -316,30 +294,30 @@ spec fn is_same_route(legs: [Leg], others: [Leg]) -> Bool {
 }
 
 // Runs a race's route again, with the same rumbles, and lets the floors decide who leads.
-fn run_on_form(route: Race, form: Form, edit rng: random.Rng) -> Race {
-  claim result.form == form and result.layout == route.layout
-  claim is_same_route(result.legs, route.legs)
+fn run_on_form(plain: Race, form: Form, edit rng: random.Rng) -> Race {
+  claim result.form == form and result.layout == plain.layout
+  claim is_same_route(result.legs, plain.legs)
 
-  leader = gainer(form, route.legs[0].corridor, edit rng)
+  leader = gainer(form, plain.legs[0].corridor, edit rng)
   var next = Standing { lead: drip(leader), at: starting_tick }, legs = List<Leg>()
-  for i, leg in route.legs {
-    invariant is_same_route(legs, route.legs[..i])
+  for i, leg in plain.legs {
+    invariant is_same_route(legs, plain.legs[..i])
     invariant starting_tick == if i == 0 { next.at } else { legs[0].entry.at }
     invariant if i > 0 { is_over_by(legs[i - 1], next) }
     invariant every j in 1..i { is_over_by(legs[j - 1], legs[j].entry) }
-    invariant is_in_time(next, i, route.legs.size, is_on_form: true)
+    invariant is_in_time(next, i, plain.legs.size, is_on_form: true)
     invariant goes_by_form(legs, form)
     invariant if i == 0 {
-      is_first_gain(next.lead, route.legs[0].corridor, form)
-    } else if i < route.legs.size {
-      is_gain(legs[i - 1].entry.lead, next.lead, route.legs[i].corridor, form)
+      is_first_gain(next.lead, plain.legs[0].corridor, form)
+    } else if i < plain.legs.size {
+      is_gain(legs[i - 1].entry.lead, next.lead, plain.legs[i].corridor, form)
     } else {
       may_finish(legs[i - 1].entry.lead, next.lead)
     }
 
     (rumble, ready) = pass_through(next, leg.rumble is not none)
     legs.push(Leg { ..leg, entry: next, rumble })
-    lead = if route.legs.get(i + 1) is some(coming) {
+    lead = if plain.legs.get(i + 1) is some(coming) {
       after_gain(next.lead, gainer(form, coming.corridor, edit rng))
     } else if rng.below(6) < upsets_in_six(next.lead.gap) {
       drip(next.lead.leader.other)
@@ -350,8 +328,8 @@ fn run_on_form(route: Race, form: Form, edit rng: random.Rng) -> Race {
     next = go_on(ready, lead)
   }
 
-  prove legs.map(leg => leg.corridor) == route.legs.map(leg => leg.corridor)
-  Race { layout: route.layout, legs, finish: next.after(home_straight_ticks), form }
+  prove legs.map(leg => leg.corridor) == plain.legs.map(leg => leg.corridor)
+  Race { layout: plain.layout, legs, finish: next.after(home_straight_ticks), form }
 }
 
 pub fn from_seed(size: HotelSize, seed: Int, form: Form? = none) -> Race {

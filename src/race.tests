@@ -59,12 +59,6 @@ test "the ice machine rumbles every three corridors, while two are left to swap"
   expect from_seed(size, 1).legs.count(leg => leg.rumble is not none) == rumbles
 }
 
-test "a rumble changes the next corridor even if only one floor is left" (seed: u32) {
-  var rng = random.new(seed), ahead: List<Corridor> = [:lobby, :spa]
-  reshuffle(edit ahead, edit rng)
-  expect ahead == [Corridor.spa, Corridor.lobby]
-}
-
 // Spells out all that a listener could notice of a race, in a form that no renaming would change.
 fn chronicle(race: Race) -> Text {
   var text = ""
