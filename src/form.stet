@@ -1,7 +1,11 @@
 // The cubes' form: the floors that each is best on, and how leads change in a race on form. The
 // race and its chances both go by these rules.
-import ./hotel { Floor }
-import ./race { Ear, Gap, Lead, drip }
+part form_terms
+
+import random
+import ./hotel { Corridor, Floor }
+import ./race { Ear, Gap, Lead, drip, toss }
+import ./route { Stage }
 
 // `owners` has a place for each floor, so the cubes can't share one.
 pub type Form { owners: [Ear?; 4] } where is_fair_share(owners)
@@ -53,4 +57,30 @@ pub table upsets_in_six(gap: Gap) -> Int {
   1 => 2
   2 => 1
   3 => 0
+}
+
+// The cube that gains a step going into a corridor.
+fn Form.gainer(self, corridor: Corridor, edit rng: random.Rng) -> Ear {
+  @owner(corridor.floor) else toss(edit rng)
+}
+
+// The lead at the bucket, given the one at the last doorway.
+fn lead_at_bucket(last: Lead, edit rng: random.Rng) -> Lead {
+  if rng.below(6) < upsets_in_six(last.gap) { drip(last.leader.other) } else { last }
+}
+
+// Returns the lead going into each corridor of the route, and then the bucket.
+pub fn Form.draw_leads(self, stages: [Stage], edit rng: random.Rng) -> List<Lead> {
+  require stages.size > 0
+  claim goes_by_form(result, stages, self)
+
+  var leads = List<Lead>()
+  for i, stage in stages {
+    invariant leads.size == i and gains_by_form(leads, stages[..i], self)
+
+    leads.push(after_gain(leads.last(), @gainer(stage.corridor, edit rng)))
+  }
+
+  leads.push(lead_at_bucket(leads[leads.size - 1], edit rng))
+  leads
 }

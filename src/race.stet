@@ -4,10 +4,11 @@
 // Time is counted in ticks, which are thirty-second notes. The cubes share that pulse, and a lead
 // is a whole number of eighth notes, so their two parts always lock together.
 import random
-import ./form { Form, after_gain, upsets_in_six }
+import ./form { Form, goes_by_form }
 import ./hotel { Corridor, HotelSize }
 import ./luck
-import ./route { is_rumble_due, reshuffle, rumbles_by }
+import ./plain { is_jostled, jostle }
+import ./route { Stage, is_route, rumbles_by }
 
 pub const eighth = 4
 pub const beat = 8
@@ -19,6 +20,10 @@ pub const rumble_ticks = bar
 pub table Ear | other: Ear {
   left        | :right
   right       | :left
+}
+
+pub fn toss(edit rng: random.Rng) -> Ear {
+  if rng.below(2) == 0 { :left } else { :right }
 }
 
 // A lead, in eighth notes.
@@ -74,28 +79,20 @@ pub type Race {
   // The hotel is of a size that can be asked for.
   claim 8 <= @legs.size <= 24
 
-  // Both cubes run each of the hotel's corridors once, and no other.
-  claim every corridor in @layout { @layout.count_of(corridor) == 1 }
-  claim is_permutation(@legs.map(leg => leg.corridor), @layout)
-
-  // The route keeps to the layout until a rumble, and then to the order that the rumble left.
-  claim @legs.size > 0 and follows(@legs[0], @layout)
-  claim every i in 1..@legs.size { follows(@legs[i], @legs[i - 1].ahead) }
+  // Both cubes run each corridor once, and the order changes just when a rumble is due.
+  claim is_route(route_of(@legs), @layout)
 
   // The start, the legs, the rumbles and the finish come one after another.
   claim @legs.size > 0 and @legs[0].entry.at == starting_tick
   claim every i in 1..@legs.size { is_over_by(@legs[i - 1], @legs[i].entry) }
   claim @legs.size > 0 and is_over_by(@legs[@legs.size - 1], @finish)
 
-  // The ice machine rumbles when it's due, and no race is slower than `latest_finish` allows.
-  claim rumbles_when_due(@legs, @legs.size)
+  // No race is slower than `latest_finish` allows.
   claim @finish.at <= latest_finish(@legs.size, @form is not none)
 
   // On form, one cube gains a step going into each corridor, and then there may be an upset.
   claim if @form is some(form) {
-    @legs.size > 0
-      and goes_by_form(@legs, form)
-      and may_finish(@legs[@legs.size - 1].entry.lead, @finish.lead)
+    goes_by_form(leads_of(@legs, @finish), route_of(@legs), form)
   }
 
 pub fn Race.size(self) -> HotelSize { @legs.size }
@@ -118,12 +115,6 @@ fn go_on(ready: Standing, lead: Lead) -> Standing {
 
   at = max(ready.tick(lead.leader), ready.tick(lead.leader.other) - lead.gap * eighth)
   Standing { lead, at }
-}
-
-// Draws the lead after a doorway. The narrower one is, the likelier it is to be lost.
-fn jostle(lead: Lead, edit rng: random.Rng) -> Lead {
-  if rng.below(lead.gap + 2) == 0 { return drip(lead.leader.other) }
-  Lead { ..lead, gap: 1 + rng.below(3) }
 }
 
 // A doorway favors neither ear: with the cubes swapped, the same luck gives the swapped outcome.
@@ -157,13 +148,6 @@ pub fn latest_finish(size: Int, is_on_form: Bool) -> Int {
     + home_straight_ticks
 }
 
-// These are the first legs in a hotel of this size.
-spec fn rumbles_when_due(legs: [Leg], size: Int) -> Bool {
-  every i, leg in legs {
-    (leg.rumble is not none) == is_rumble_due(i + 1, size - i - 1)
-  }
-}
-
 // With this many corridors passed, the cubes can still make the `latest_finish`. A wide lead has
 // more to lose, so it has to be earlier. On form, a wait for a wide lead at a rumble is made up for
 // only over the next two doorways.
@@ -177,14 +161,6 @@ spec fn is_in_time(next: Standing, passed: Int, size: Int, is_on_form: Bool) -> 
   }
 
   next.at <= 48 + 72 * passed + 32 * rumbles + 4 * eighths_lost
-}
-
-// A leg runs the first of the corridors that were ahead. The rest change order if there's a
-// rumble, and only then.
-spec fn follows(leg: Leg, before: [Corridor]) -> Bool {
-  before.size > 0
-    and leg.corridor == before[0]
-    and (leg.ahead != before[1..]) == (leg.rumble is not none)
 }
 
 // Each cube is out of a corridor before it goes on. If there's a rumble, both are out before it
@@ -208,128 +184,40 @@ fn pass_through(entry: Standing, rumbles: Bool) -> (Int?, Standing) {
   (both_out, Standing { ..ready, at: both_out + rumble_ticks })
 }
 
-// `leader` is the cube that starts first.
-fn run(layout: [Corridor], leader: Ear, edit rng: random.Rng) -> Race {
-  require 8 <= layout.size <= 24
-  proved require every corridor in layout { layout.count_of(corridor) == 1 }
-  claim result.layout == layout and result.form is none
-
-  var next = Standing { lead: drip(leader), at: starting_tick }
-  var ahead = copy layout
-  var legs = List<Leg>()
-  while not ahead.is_empty() {
-    invariant is_permutation(legs.map(leg => leg.corridor) + ahead, layout)
-    invariant ahead == if legs.size == 0 { layout } else { legs[legs.size - 1].ahead }
-    invariant starting_tick == if legs.size == 0 { next.at } else { legs[0].entry.at }
-    invariant if legs.size > 0 {
-      follows(legs[0], layout) and is_over_by(legs[legs.size - 1], next)
-    }
-
-    invariant every i in 1..legs.size { follows(legs[i], legs[i - 1].ahead) }
-    invariant every i in 1..legs.size { is_over_by(legs[i - 1], legs[i].entry) }
-    invariant legs.size + ahead.size == layout.size and rumbles_when_due(legs, layout.size)
-    invariant is_in_time(next, legs.size, layout.size, is_on_form: false)
-
-    corridor = ahead.remove(0)
-    (rumble, ready) = pass_through(next, is_rumble_due(legs.size + 1, ahead.size))
-    if rumble is not none { reshuffle(edit ahead, edit rng) }
-    legs.push(Leg { corridor, entry: next, rumble, ahead })
-    next = go_on(ready, jostle(next.lead, edit rng))
-  }
-
-  Race { layout, legs, finish: next.after(home_straight_ticks), form: none }
-}
-
-fn toss(edit rng: random.Rng) -> Ear {
-  if rng.below(2) == 0 { :left } else { :right }
-}
-
-// The cube that gains a step going into a corridor.
-fn gainer(form: Form, corridor: Corridor, edit rng: random.Rng) -> Ear {
-  form.owner(corridor.floor) else toss(edit rng)
-}
-
-// How many steps a cube is ahead, which is negative if it's behind.
-spec fn steps_ahead(lead: Lead, ear: Ear) -> Int {
-  if lead.leader == ear { lead.gap } else { -lead.gap }
-}
-
-// A cube has gained a step, and not on its rival's floor. It goes straight from a drip behind to a
-// drip ahead, and no further than a puddle.
-spec fn is_gain(before: Lead, after: Lead, corridor: Corridor, form: Form) -> Bool {
-  any ear: Ear {
-    steps = steps_ahead(before, ear)
-    form.owner(corridor.floor) != ear.other
-      and steps_ahead(after, ear) == if steps == -1 { 1 } else { min(steps + 1, 3) }
-  }
-}
-
-spec fn is_first_gain(lead: Lead, corridor: Corridor, form: Form) -> Bool {
-  lead.gap == 1 and form.owner(corridor.floor) != lead.leader.other
-}
-
-spec fn goes_by_form(legs: [Leg], form: Form) -> Bool {
-  (legs.size == 0 or is_first_gain(legs[0].entry.lead, legs[0].corridor, form))
-    and every i in 1..legs.size {
-      is_gain(legs[i - 1].entry.lead, legs[i].entry.lead, legs[i].corridor, form)
-    }
-}
-
-// The last margin stands, or else it was less than a puddle and the other cube wins by a drip.
-spec fn may_finish(last: Lead, finish: Lead) -> Bool {
-  if finish.leader == last.leader {
-    finish.gap == last.gap
+// Works out when everything happens, from the route and from the lead going into each corridor and
+// then the bucket.
+fn run(layout: [Corridor], stages: [Stage], leads: [Lead], form: Form?) -> Race {
+  require 8 <= stages.size <= 24 and leads.size == stages.size + 1
+  proved require is_route(stages, layout)
+  proved require if form is some(chosen) {
+    goes_by_form(leads, stages, chosen)
   } else {
-    last.gap < 3 and finish.gap == 1
+    is_jostled(leads)
   }
-}
 
-// The legs have the same corridors, and the same rumbles.
-spec fn is_same_route(legs: [Leg], others: [Leg]) -> Bool {
-  legs.size == others.size and every i in 0..legs.size {
-    legs[i].corridor == others[i].corridor
-      and legs[i].ahead == others[i].ahead
-      and (legs[i].rumble is none) == (others[i].rumble is none)
-  }
-}
+  claim result.layout == layout and result.form == form and route_of(result.legs) == stages
 
-// Runs a race's route again, with the same rumbles, and lets the floors decide who leads.
-fn run_on_form(plain: Race, form: Form, edit rng: random.Rng) -> Race {
-  claim result.form == form and result.layout == plain.layout
-  claim is_same_route(result.legs, plain.legs)
+  var next = Standing { lead: leads[0], at: starting_tick }, legs = List<Leg>()
+  for i, stage in stages {
+    invariant legs.size == i and next.lead == leads[i]
+    invariant every j in 0..i {
+      stage_of(legs[j]) == stages[j] and legs[j].entry.lead == leads[j]
+    }
 
-  leader = gainer(form, plain.legs[0].corridor, edit rng)
-  var next = Standing { lead: drip(leader), at: starting_tick }, legs = List<Leg>()
-  for i, leg in plain.legs {
-    invariant is_same_route(legs, plain.legs[..i])
     invariant starting_tick == if i == 0 { next.at } else { legs[0].entry.at }
     invariant if i > 0 { is_over_by(legs[i - 1], next) }
     invariant every j in 1..i { is_over_by(legs[j - 1], legs[j].entry) }
-    invariant is_in_time(next, i, plain.legs.size, is_on_form: true)
-    invariant goes_by_form(legs, form)
-    invariant if i == 0 {
-      is_first_gain(next.lead, plain.legs[0].corridor, form)
-    } else if i < plain.legs.size {
-      is_gain(legs[i - 1].entry.lead, next.lead, plain.legs[i].corridor, form)
-    } else {
-      may_finish(legs[i - 1].entry.lead, next.lead)
-    }
+    invariant is_in_time(next, i, stages.size, is_on_form: form is not none)
 
-    (rumble, ready) = pass_through(next, leg.rumble is not none)
-    legs.push(Leg { ..leg, entry: next, rumble })
-    lead = if plain.legs.get(i + 1) is some(coming) {
-      after_gain(next.lead, gainer(form, coming.corridor, edit rng))
-    } else if rng.below(6) < upsets_in_six(next.lead.gap) {
-      drip(next.lead.leader.other)
-    } else {
-      next.lead
-    }
-
-    next = go_on(ready, lead)
+    (rumble, ready) = pass_through(next, stage.has_rumble)
+    legs.push(Leg { corridor: stage.corridor, entry: next, rumble, ahead: stage.ahead })
+    next = go_on(ready, leads[i + 1])
   }
 
-  prove legs.map(leg => leg.corridor) == plain.legs.map(leg => leg.corridor)
-  Race { layout: plain.layout, legs, finish: next.after(home_straight_ticks), form }
+  finish = next.after(home_straight_ticks)
+  prove route_of(legs) == stages
+  prove leads_of(legs, finish) == leads
+  Race { layout, legs, finish, form }
 }
 
 pub fn from_seed(size: HotelSize, seed: Int, form: Form? = none) -> Race {
@@ -340,16 +228,27 @@ pub fn from_seed(size: HotelSize, seed: Int, form: Form? = none) -> Race {
   var rng = luck.for_race(seed)
   layout = hotel.opening_layout(size, edit rng)
   leader = toss(edit rng)
-  plain = run(layout, leader, edit rng)
-  chosen = form else return plain
 
-  // Jostling and reshuffling draw on one stream, so only the whole plain race gives the route.
+  // Only the whole plain race gives the route, so it's planned even if form replaces its leads.
+  (stages, jostled) = plain.plan(layout, leader, edit rng)
   var tosses = luck.for_form(seed)
-  run_on_form(plain, chosen, edit tosses)
+  leads = if form is some(chosen) { chosen.draw_leads(stages, edit tosses) } else { jostled }
+  run(layout, stages, leads, form)
 }
 
 pub proof fn form_keeps_the_route(size: HotelSize, seed: Int, form: Form) {
-  claim if from_seed(size, seed, form) returns on_form and from_seed(size, seed) returns plain {
-    is_same_route(on_form.legs, plain.legs)
+  claim if from_seed(size, seed, form) returns on_form and from_seed(size, seed) returns without {
+    route_of(on_form.legs) == route_of(without.legs)
   }
+}
+
+spec fn stage_of(leg: Leg) -> Stage {
+  Stage { corridor: leg.corridor, has_rumble: leg.rumble is not none, ahead: leg.ahead }
+}
+
+spec fn route_of(legs: [Leg]) -> [Stage] { legs.map(leg => stage_of(leg)) }
+
+// The lead going into each corridor, and then the bucket.
+spec fn leads_of(legs: [Leg], finish: Standing) -> [Lead] {
+  legs.map(leg => leg.entry.lead) + [finish.lead]
 }

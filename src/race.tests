@@ -1,5 +1,7 @@
 import codec
 import sha256
+import ./form { after_gain, upsets_in_six }
+import ./route { is_rumble_due }
 import ./sample_forms { named }
 
 test "both cubes run each corridor once" (size: HotelSize, seed: u32) {
@@ -19,24 +21,18 @@ test "neither ear has the edge, and nor does the cube that starts first" {
   expect 930 <= races.count(race => race.winner() == race.legs[0].entry.lead.leader) <= 1070
 }
 
-// Counting wins would miss an edge of a few percent. This leaves only the toss for who starts.
-test "if the other cube starts first, the race is its mirror image" (size: HotelSize, seed: u32) {
-  var draws = random.new(seed), same_draws = random.new(seed)
-  race = run(Corridor.all[..size], :left, edit draws)
-  mirror = run(Corridor.all[..size], :right, edit same_draws)
-  expect mirror.legs == race.legs.map(leg => Leg { ..leg, entry: leg.entry.swapped() })
-  expect mirror.finish == race.finish.swapped()
+fn started_by(leader: Ear, size: HotelSize, seed: Int) -> Race {
+  var rng = random.new(seed)
+  (stages, leads) = plain.plan(Corridor.all[..size], leader, edit rng)
+  run(Corridor.all[..size], stages, leads, form: none)
 }
 
-// Chance alone would stray by about 110 times in these 60,000.
-test "a drip is lost one time in three, a splash one in four and a puddle one in five" {
-  (gap, expected) = each((1, 20_000), (2, 15_000), (3, 12_000))
-  var rng = random.new(0), lost = 0
-  for _ in 0..60_000 {
-    if jostle(Lead { leader: :left, gap }, edit rng).leader == :right { lost += 1 }
-  }
-
-  expect (lost - expected).abs() < 400
+// Counting wins would miss an edge of a few percent. This leaves only the toss for who starts.
+test "if the other cube starts first, the race is its mirror image" (size: HotelSize, seed: u32) {
+  race = started_by(:left, size, seed)
+  mirror = started_by(:right, size, seed)
+  expect mirror.legs == race.legs.map(leg => Leg { ..leg, entry: leg.entry.swapped() })
+  expect mirror.finish == race.finish.swapped()
 }
 
 test "the leader at the last doorway is the favorite, but no certainty" {
@@ -89,10 +85,11 @@ test "form changes neither the route nor the places of the rumbles" (
   seed: u32,
   form: Form,
 ) {
-  expect route_of(from_seed(size, seed, form)) == route_of(from_seed(size, seed))
+  expect corridors_and_rumbles(from_seed(size, seed, form))
+    == corridors_and_rumbles(from_seed(size, seed))
 }
 
-fn route_of(race: Race) -> List<(Corridor, Bool)> {
+fn corridors_and_rumbles(race: Race) -> List<(Corridor, Bool)> {
   race.legs.map(leg => (leg.corridor, leg.rumble is not none))
 }
 

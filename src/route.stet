@@ -2,6 +2,12 @@
 import random
 import ./hotel { Corridor, HotelSize }
 
+pub data Stage {
+  corridor: Corridor,
+  has_rumble: Bool,       // whether the ice machine rumbles after it
+  ahead: List<Corridor>,  // the corridors still to run, as they stand after any rumble
+}
+
 // The first rumble lets the floors' cycle come around and start again, and then one comes every
 // few corridors, while there are still two to swap.
 pub fn is_rumble_due(corridors_run: Int, corridors_ahead: Int) -> Bool {
@@ -35,4 +41,36 @@ pub fn reshuffle(edit ahead: List<Corridor>, edit rng: random.Rng) {
     else ahead.find_where(corridor => corridor != expected)
     else panic("a hotel has no corridor twice")
   ahead.swap(0, surprise)
+}
+
+// The stages are a whole route through a hotel that opens with this layout.
+pub spec fn is_route(stages: [Stage], layout: [Corridor]) -> Bool {
+  runs_each_once(stages, layout)
+    and keeps_order(stages, layout)
+    and rumbles_when_due(stages, stages.size)
+}
+
+// Each of the hotel's corridors is run once, and no other.
+spec fn runs_each_once(stages: [Stage], layout: [Corridor]) -> Bool {
+  (every corridor in layout { layout.count_of(corridor) == 1 })
+    and is_permutation(stages.map(stage => stage.corridor), layout)
+}
+
+// The stages keep to the layout until a rumble, and then to the order that the rumble left.
+pub spec fn keeps_order(stages: [Stage], layout: [Corridor]) -> Bool {
+  (stages.size == 0 or follows(stages[0], layout))
+    and every i in 1..stages.size { follows(stages[i], stages[i - 1].ahead) }
+}
+
+// A stage runs the first of the corridors that were ahead. The rest change order if there's a
+// rumble, and only then.
+spec fn follows(stage: Stage, before: [Corridor]) -> Bool {
+  before.size > 0
+    and stage.corridor == before[0]
+    and (stage.ahead != before[1..]) == stage.has_rumble
+}
+
+// These are the first stages in a hotel of this size.
+pub spec fn rumbles_when_due(stages: [Stage], size: Int) -> Bool {
+  every i, stage in stages { stage.has_rumble == is_rumble_due(i + 1, size - i - 1) }
 }
