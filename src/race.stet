@@ -3,12 +3,15 @@
 //
 // Time is counted in ticks, which are thirty-second notes. The cubes share that pulse, and a lead
 // is a whole number of eighth notes, so their two parts always lock together.
+part race_terms
+
 import random
 import ./form { Form, goes_by_form }
 import ./hotel { Corridor, HotelSize }
 import ./luck
 import ./plain { is_jostled, jostle }
 import ./route { Stage, is_route, rumbles_by }
+import ./ticks
 
 pub const eighth = 4
 pub const beat = 8
@@ -42,12 +45,12 @@ pub data Standing { lead: Lead, at: Int }
 pub fn Standing.tick(self, ear: Ear) -> Int {
   // The claims about time rest on this, so it has its own: the leader is first, by its lead.
   claim (result == @at) == (ear == @lead.leader)
-  claim ear == @lead.leader or result - @at == 4 * @lead.gap
+  claim ear == @lead.leader or result - @at == @lead.gap * ticks.eighth
 
   if ear == @lead.leader { @at } else { @at + @lead.gap * eighth }
 }
 
-fn Standing.after(self, ticks: Int) -> Standing { Standing { ..self, at: @at + ticks } }
+fn Standing.after(self, delay: Int) -> Standing { Standing { ..self, at: @at + delay } }
 
 fn Standing.swapped(self) -> Standing { Standing { ..self, lead: @lead.swapped() } }
 
@@ -117,16 +120,6 @@ fn go_on(ready: Standing, lead: Lead) -> Standing {
   Standing { lead, at }
 }
 
-// A doorway favors neither ear: with the cubes swapped, the same luck gives the swapped outcome.
-pub fn jostles_evenly(ready: Standing, rng: random.Rng) -> Bool {
-  claim result
-
-  var draws = rng, same_draws = rng
-  mirror = ready.swapped()
-  go_on(ready, jostle(ready.lead, edit draws))
-    == go_on(mirror, jostle(mirror.lead, edit same_draws)).swapped()
-}
-
 // The start leaves a bar and a half free, for the cubes to introduce themselves.
 const starting_tick = bar + bar / 2
 
@@ -137,7 +130,8 @@ const home_straight_ticks = bar / 2
 //
 // Races differ only in the eighths that the lead loses to skids, and to waiting for the other cube
 // before a rumble. On form, that comes to at most one for each doorway and each rumble. Without
-// form, a puddle can be lost at every second doorway, and waited for at every rumble.
+// form, a puddle can be lost at every second doorway, and waited for at every rumble. `is_in_time`
+// has the reasoning.
 pub fn latest_finish(size: Int, is_on_form: Bool) -> Int {
   rumbles = rumbles_by(size, size)
   eighths_lost = if is_on_form { size + rumbles } else { (3 * size + 5 * rumbles + 1) / 2 }
@@ -146,33 +140,6 @@ pub fn latest_finish(size: Int, is_on_form: Bool) -> Int {
     + rumbles * rumble_ticks
     + eighths_lost * eighth
     + home_straight_ticks
-}
-
-// With this many corridors passed, the cubes can still make the `latest_finish`. A wide lead has
-// more to lose, so it has to be earlier. On form, a wait for a wide lead at a rumble is made up for
-// only over the next two doorways.
-spec fn is_in_time(next: Standing, passed: Int, size: Int, is_on_form: Bool) -> Bool {
-  rumbles = rumbles_by(passed, size)
-  eighths_lost = if is_on_form {
-    is_making_up = rumbles > 0 and next.lead.gap > passed - 3 * rumbles - 2
-    passed + rumbles - (next.lead.gap - 1) + if is_making_up { 1 } else { 0 }
-  } else {
-    (3 * passed + 5 * rumbles + 1 - next.lead.gap * (next.lead.gap - 1) / 2) / 2
-  }
-
-  next.at <= 48 + 72 * passed + 32 * rumbles + 4 * eighths_lost
-}
-
-// Each cube is out of a corridor before it goes on. If there's a rumble, both are out before it
-// starts and wait until it's over, so no corridor ever moves with a cube inside.
-spec fn is_over_by(leg: Leg, next: Standing) -> Bool {
-  every ear: Ear {
-    out = leg.entry.tick(ear) + corridor_ticks + doorway_ticks
-    match leg.rumble {
-      some(rumble) => out <= rumble and rumble + rumble_ticks <= next.tick(ear)
-      none => out <= next.tick(ear)
-    }
-  }
 }
 
 // For cubes that enter a corridor like this, returns when any rumble after it starts, and how
@@ -234,21 +201,4 @@ pub fn from_seed(size: HotelSize, seed: Int, form: Form? = none) -> Race {
   var tosses = luck.for_form(seed)
   leads = if form is some(chosen) { chosen.draw_leads(stages, edit tosses) } else { jostled }
   run(layout, stages, leads, form)
-}
-
-pub proof fn form_keeps_the_route(size: HotelSize, seed: Int, form: Form) {
-  claim if from_seed(size, seed, form) returns on_form and from_seed(size, seed) returns without {
-    route_of(on_form.legs) == route_of(without.legs)
-  }
-}
-
-spec fn stage_of(leg: Leg) -> Stage {
-  Stage { corridor: leg.corridor, has_rumble: leg.rumble is not none, ahead: leg.ahead }
-}
-
-spec fn route_of(legs: [Leg]) -> [Stage] { legs.map(leg => stage_of(leg)) }
-
-// The lead going into each corridor, and then the bucket.
-spec fn leads_of(legs: [Leg], finish: Standing) -> [Lead] {
-  legs.map(leg => leg.entry.lead) + [finish.lead]
 }
