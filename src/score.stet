@@ -6,6 +6,7 @@ import ./form { Form }
 import ./hotel { Corridor, Floor }
 import ./knock { Surface }
 import ./race { Ear, Leg, Race, bar, beat, corridor_ticks, eighth }
+import ./ticks
 
 // `interval` multiplies the cube's own pitch.
 pub data Note { tick: Int, surface: Surface, interval: F64 = 1.0, force: F64 }
@@ -38,8 +39,8 @@ fn slope(floor: Floor, ticks_into_bar: Int) -> F64 {
 }
 
 fn corridor_notes(corridor: Corridor, entry: Int, is_halved: Bool) -> List<Note> {
-  claim spans(result, entry, entry + 64)
-  claim plays(result, corridor, entry, 64, is_halved)
+  claim spans(result, entry, entry + ticks.corridor)
+  claim plays(result, corridor, entry, ticks.corridor, is_halved)
 
   var notes = List<Note>()
   for bar_start in entry..entry + corridor_ticks by bar {
@@ -80,7 +81,7 @@ fn tune_for(name: Str) -> Tune {
 // The leader clinks its tune boldly, and tops it with the octave. That fills an eighth note, which
 // is the narrowest lead, so the other cube's softer answer never starts before it's finished.
 fn flourish(tune: Tune, start: Int, is_leading: Bool) -> List<Note> {
-  claim spans(result, start, start + 4)
+  claim spans(result, start, start + ticks.flourish)
   claim result.size > 0 and result[0].tick == start
   claim every note in result { is_clink(note) }
 
@@ -100,7 +101,7 @@ fn flourish(tune: Tune, start: Int, is_leading: Bool) -> List<Note> {
 // Each cube clinks its tune alone, left and then right, and they count four together. The
 // beat of silence before that gives wireless headphones time to wake.
 fn introduction(tune: Tune, ear: Ear) -> List<Note> {
-  claim spans(result, 0, 48)
+  claim spans(result, 0, ticks.introduction)
   claim every note in result { is_on_the_way(note) and not is_accent(note) }
 
   var notes = flourish(tune, if ear == :left { beat } else { 5 * eighth }, is_leading: true)
@@ -124,10 +125,11 @@ fn skid(start: Int, end: Int) -> List<Note> {
 
 // A cube plays half as hard on its rival's floor, so that it's heard whose floor it is.
 fn leg_notes(leg: Leg, ear: Ear, tune: Tune, form: Form?) -> List<Note> {
-  claim spans(result, entry_of(leg, ear), entry_of(leg, ear) + 72)
-  claim plays(result, leg.corridor, entry_of(leg, ear), 64, is_on_rivals_floor(leg, ear, form))
+  spec entry = entry_of(leg, ear)
+  claim spans(result, entry, entry + ticks.leg)
+  claim plays(result, leg.corridor, entry, ticks.corridor, is_on_rivals_floor(leg, ear, form))
   claim every note in result { is_on_the_way(note) }
-  claim any note in result { note.tick == entry_of(leg, ear) + 64 and is_clink(note) }
+  claim any note in result { note.tick == entry + ticks.corridor and is_clink(note) }
 
   claim every note in result {
     if is_accent(note) { is_inside(note.tick, leg, ear) }
@@ -152,7 +154,7 @@ fn home_straight(start: Int, end: Int) -> List<Note> {
 // The winner rings the empty bucket, bounces, and takes a bow. The other cube lands on top of it,
 // which muffles the ring.
 fn homecoming(tune: Tune, arrival: Int, is_winner: Bool) -> List<Note> {
-  claim spans(result, arrival, arrival + 48)
+  claim spans(result, arrival, arrival + ticks.homecoming)
   claim every note in result { not is_accent(note) }
   claim comes_home(result, arrival, is_winner)
 
@@ -181,7 +183,7 @@ pub fn last_tick(race: Race) -> Int { race.finish.at + ending_ticks }
 // Returns all that one cube plays, in order.
 pub fn part(race: Race, ear: Ear, name: Str) -> List<Note> {
   // The cube plays one note at a time, and each corridor's rhythm when it gets there.
-  claim spans(result, 0, race.finish.at + 64)
+  claim spans(result, 0, race.finish.at + ticks.ending)
   claim every leg in race.legs { runs(result, leg, ear, race.form) }
 
   // It doesn't play a corridor's rhythm at any other time.
@@ -196,9 +198,10 @@ pub fn part(race: Race, ear: Ear, name: Str) -> List<Note> {
 
   tune = tune_for(name)
   var notes = introduction(tune, ear)
-  spec var played_until = 48
+  spec var played_until = ticks.introduction
   for i, leg in race.legs {
-    invariant played_until == if i == 0 { 48 } else { end_of(race.legs[i - 1], ear) }
+    invariant played_until
+      == if i == 0 { ticks.introduction } else { end_of(race.legs[i - 1], ear) }
     invariant every note in notes { is_on_the_way(note) }
     invariant played_until >= 0 and spans(notes, 0, played_until)
     invariant every j in 0..i { has_run(notes, race.legs[j], ear, race.form, played_until) }
@@ -214,7 +217,7 @@ pub fn part(race: Race, ear: Ear, name: Str) -> List<Note> {
     }
 
     prove played_until <= entry_of(leg, ear)
-    prove if leg.rumble is some(start) { entry_of(leg, ear) + 72 <= start }
+    prove if leg.rumble is some(start) { entry_of(leg, ear) + ticks.leg <= start }
     notes += leg_notes(leg, ear, tune, race.form)
     prove every j in 0..i {
       has_run(notes, race.legs[j], ear, race.form, end_of(leg, ear))

@@ -1,5 +1,5 @@
-// The terms that the score's claims use. They spell out their own numbers, such as 32 ticks to a
-// bar, so that a slip in the code can't change them too.
+// The terms that the score's claims use. They take their lengths from ticks.stet, and spell out
+// their other numbers, so that a slip in the code can't change them too.
 part of score
 
 // The notes come one at a time, from the tick `start` until just before `end`.
@@ -10,19 +10,19 @@ spec fn spans(notes: [Note], start: Int, end: Int) -> Bool {
 
 // Whether a rhythm has a knock this many ticks into its corridor.
 spec fn has_knock(corridor: Corridor, offset: Int) -> Bool {
-  mark = corridor.rhythm.bytes.get(offset % 32 / 2) else '.'
+  mark = corridor.rhythm.bytes.get(offset % ticks.bar / 2) else '.'
   mark == 'r' or (mark != '.' and offset % 2 == 0)
 }
 
 // The note is the knock that the rhythm has there: on its floor, as strong and as high or low.
 spec fn is_as_written(note: Note, corridor: Corridor, offset: Int, is_halved: Bool) -> Bool {
-  mark = corridor.rhythm.bytes.get(offset % 32 / 2) else '.'
+  mark = corridor.rhythm.bytes.get(offset % ticks.bar / 2) else '.'
   has_knock(corridor, offset)
     and note.surface.name == corridor.floor.name
     and is_struck_as(note, mark, is_halved)
     and identical(
       note.interval,
-      (if mark == 'o' { 0.75 } else { 1.0 }) * slope(corridor.floor, offset % 32),
+      (if mark == 'o' { 0.75 } else { 1.0 }) * slope(corridor.floor, offset % ticks.bar),
     )
 }
 
@@ -63,15 +63,15 @@ pub proof fn every_rhythm_has_an_accent() { claim has_accents }
 
 // When a cube enters a leg's corridor, and when it has left the doorway and any rumble is over.
 spec fn entry_of(leg: Leg, ear: Ear) -> Int {
-  leg.entry.at + if ear == leg.entry.lead.leader { 0 } else { 4 * leg.entry.lead.gap }
+  leg.entry.at + if ear == leg.entry.lead.leader { 0 } else { leg.entry.lead.gap * ticks.eighth }
 }
 
 spec fn end_of(leg: Leg, ear: Ear) -> Int {
-  if leg.rumble is some(start) { start + 32 } else { entry_of(leg, ear) + 72 }
+  if leg.rumble is some(start) { start + ticks.rumble } else { entry_of(leg, ear) + ticks.leg }
 }
 
 spec fn is_inside(tick: Int, leg: Leg, ear: Ear) -> Bool {
-  entry_of(leg, ear) <= tick < entry_of(leg, ear) + 64
+  entry_of(leg, ear) <= tick < entry_of(leg, ear) + ticks.corridor
 }
 
 // A clink is on a door frame, and is about as strong as a corridor's light knock, or stronger.
@@ -81,10 +81,10 @@ spec fn is_clink(note: Note) -> Bool { note.surface == :door_frame and 0.5 <= no
 // rumble.
 spec fn runs(notes: [Note], leg: Leg, ear: Ear, form: Form?) -> Bool {
   entry = entry_of(leg, ear)
-  plays(notes, leg.corridor, entry, 64, is_on_rivals_floor(leg, ear, form))
-    and (any note in notes { note.tick == entry + 64 and is_clink(note) })
+  plays(notes, leg.corridor, entry, ticks.corridor, is_on_rivals_floor(leg, ear, form))
+    and (any note in notes { note.tick == entry + ticks.corridor and is_clink(note) })
     and if leg.rumble is some(start) {
-      every note in notes { not (start <= note.tick < start + 32) }
+      every note in notes { not (start <= note.tick < start + ticks.rumble) }
     }
 }
 
@@ -102,7 +102,9 @@ pub spec fn comes_home(notes: [Note], arrival: Int, is_winner: Bool) -> Bool {
 
 // The leg has been run, and was over by the tick `now`.
 spec fn has_run(notes: [Note], leg: Leg, ear: Ear, form: Form?, now: Int) -> Bool {
-  runs(notes, leg, ear, form) and entry_of(leg, ear) + 64 <= now and end_of(leg, ear) <= now
+  runs(notes, leg, ear, form)
+    and entry_of(leg, ear) + ticks.corridor <= now
+    and end_of(leg, ear) <= now
 }
 
 // Notes that come after a leg is over can't spoil it.

@@ -9,6 +9,7 @@ import ./knock { Knock }
 import ./melt { Melt, Tempo, longer_is_slower, seconds_are_in_range, ticks_stay_apart }
 import ./race { Ear, Leg, Race, latest_finish, rumble_ticks }
 import ./score
+import ./ticks
 
 // The cubes are a fifth apart, so that they can be told apart even on a loudspeaker.
 table starting_pitch(ear: Ear) -> F64 {
@@ -134,7 +135,7 @@ pub fn knocks(race: Race, cubes: Cubes, tempo: Tempo, edit rng: random.Rng) -> L
     pour = rumble(melt.seconds(start), melt.seconds(start + rumble_ticks), edit rng)
     all += pour
     proof seconds_are_in_range(melt, start)
-    proof ticks_stay_apart(melt, start, start + 32)
+    proof ticks_stay_apart(melt, start, start + ticks.rumble)
     proof one_more_rumble(earlier, pour, race.legs[..i], leg, melt)
   }
 

@@ -43,8 +43,8 @@ spec fn is_poured(knock: Knock) -> Bool { knock.surface == :machine and knock.fo
 spec fn is_rumble_of(knock: Knock, leg: Leg, melt: Melt) -> Bool {
   is_poured(knock)
     and leg.rumble is some(start)
-    and 0 <= start <= melt.end - 32
-    and is_between(knock, melt.seconds(start), melt.seconds(start + 32))
+    and 0 <= start <= melt.end - ticks.rumble
+    and is_between(knock, melt.seconds(start), melt.seconds(start + ticks.rumble))
 }
 
 // Each of these legs' rumbles is heard, and the ice machine is silent otherwise.
@@ -93,9 +93,9 @@ proof fn is_won_in_time(race: Race, tempo: Tempo) {
     <= latest_ring(race.size(), tempo, race.form)
 
   latest = latest_finish(race.size(), race.form is not none)
-  longer_is_slower(tempo, race.finish.at + 64, latest + 64, race.finish.at)
+  longer_is_slower(tempo, race.finish.at + ticks.ending, latest + ticks.ending, race.finish.at)
   if race.finish.at < latest {
-    ticks_stay_apart(Melt(tempo, latest + 64), race.finish.at, latest)
+    ticks_stay_apart(Melt(tempo, latest + ticks.ending), race.finish.at, latest)
   }
 }
 
@@ -116,7 +116,7 @@ proof fn winner_is_heard(
   second: Int,
 ) {
   require is_mix(all, left, right, melt)
-  require first + 4 <= second
+  require first + ticks.eighth <= second
   require score.comes_home(if winner == :left { left } else { right }, first, true)
   require score.comes_home(if winner == :left { right } else { left }, second, false)
   claim is_won_in(all, winner)
