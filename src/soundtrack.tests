@@ -1,32 +1,32 @@
 import ./sample_forms
 
-fn racers() -> Cubes { Cubes("Chip", "Berg") }
+// Picks a race, and the grain of its knocks.
+data Sample { size: HotelSize, seed: u32, form: Form? }
 
-test "each cube's part is played in its own ear alone" (
-  size: HotelSize,
-  seed: u32,
-  form: Form?,
-  ear: Ear,
-) {
-  derby = race.from_seed(size, seed, form)
-  var rng = random.new(seed)
+data Performance { derby: Race, cubes: Cubes, melt: Melt, knocks: List<Knock> }
+
+fn Sample.play(self, tempo: Tempo = 140) -> Performance {
+  derby = race.from_seed(@size, @seed, @form)
+  cubes = Cubes("Chip", "Berg")
+  var rng = random.new(@seed)
+  played = knocks(derby, cubes, tempo, edit rng)
+  Performance { derby, cubes, melt: Melt(tempo, score.last_tick(derby)), knocks: played }
+}
+
+// The knocks that are in this ear alone, and the notes of its cube.
+fn Performance.in_ear(self, ear: Ear) -> (List<Knock>, List<score.Note>) {
   pan = if ear == :left { 0.0 } else { 1.0 }
-  heard = knocks(derby, racers(), 140, edit rng).filter(knock => knock.pan == pan)
-  expect heard.map(knock => knock.surface)
-    == score.part(derby, ear, racers().name(ear)).map(note => note.surface)
+  (@knocks.filter(knock => knock.pan == pan), score.part(@derby, ear, @cubes.name(ear)))
+}
+
+test "each cube's part is played in its own ear alone" (sample: Sample, ear: Ear) {
+  (heard, notes) = sample.play().in_ear(ear)
+  expect heard.map(knock => knock.surface) == notes.map(note => note.surface)
 }
 
 // An accent is 1.8 times as strong as a light knock, and a low knock is a quarter lower.
-test "grain and melting never blur an accent or a low knock" (
-  size: HotelSize,
-  seed: u32,
-  form: Form?,
-  ear: Ear,
-) {
-  derby = race.from_seed(size, seed, form)
-  var rng = random.new(seed)
-  heard = knocks(derby, racers(), 140, edit rng).filter(knock => knock.pan == pan_of(ear))
-  notes = score.part(derby, ear, racers().name(ear))
+test "grain and melting never blur an accent or a low knock" (sample: Sample, ear: Ear) {
+  (heard, notes) = sample.play().in_ear(ear)
   for i, note in notes { expect 0.89 < heard[i].force / note.force <= 1.0 }
   for i in 1..notes.size {
     step = heard[i].pitch / heard[i - 1].pitch
@@ -34,16 +34,10 @@ test "grain and melting never blur an accent or a low knock" (
   }
 }
 
-test "the same note is higher each time that a cube plays it" (
-  size: HotelSize,
-  seed: u32,
-  form: Form?,
-  ear: Ear,
-) {
-  derby = race.from_seed(size, seed, form)
-  var rng = random.new(seed), last_pitch = 0.0
-  heard = knocks(derby, racers(), 140, edit rng).filter(knock => knock.pan == pan_of(ear))
-  for i, note in score.part(derby, ear, racers().name(ear)) {
+test "the same note is higher each time that a cube plays it" (sample: Sample, ear: Ear) {
+  (heard, notes) = sample.play().in_ear(ear)
+  var last_pitch = 0.0
+  for i, note in notes {
     if note.interval != 1.0 { continue }
     expect heard[i].pitch >= last_pitch
     last_pitch = heard[i].pitch
@@ -53,16 +47,13 @@ test "the same note is higher each time that a cube plays it" (
 }
 
 test "the winner's ear rings the bucket first and loudest, and has the last word" (
-  size: HotelSize,
+  sample: Sample,
   tempo: Tempo,
-  seed: u32,
-  form: Form?,
 ) {
-  derby = race.from_seed(size, seed, form)
-  var rng = random.new(seed)
-  heard = knocks(derby, racers(), tempo, edit rng).sorted_by(knock => knock.at)
+  played = sample.play(tempo)
+  heard = played.knocks.sorted_by(knock => knock.at)
   [first, second] = heard.filter(knock => knock.surface == :bucket)[..] else panic("not two rings")
-  winning_pan = if derby.winner() == :left { 0.0 } else { 1.0 }
+  winning_pan = if played.derby.winner() == :left { 0.0 } else { 1.0 }
   expect first.pan == winning_pan and second.pan == 1.0 - winning_pan
   expect second.at - first.at > 0.1
   expect first.force > 3.0 * second.force
@@ -70,32 +61,25 @@ test "the winner's ear rings the bucket first and loudest, and has the last word
 }
 
 test "each reshuffle is heard as hundreds of cubes, and nothing else sounds like it" (
-  size: HotelSize,
+  sample: Sample,
   tempo: Tempo,
-  seed: u32,
-  form: Form?,
 ) {
-  derby = race.from_seed(size, seed, form)
-  var rng = random.new(seed)
-  heard = knocks(derby, racers(), tempo, edit rng)
-  melt = Melt(tempo, score.last_tick(derby))
-  starts = derby.legs.filter_map(leg => leg.rumble)
+  played = sample.play(tempo)
+  starts = played.derby.legs.filter_map(leg => leg.rumble)
   for start in starts {
-    (from, to) = (melt.seconds(start), melt.seconds(start + 32))
-    during = heard.filter(knock => from <= knock.at < to)
+    (from, to) = (played.melt.seconds(start), played.melt.seconds(start + 32))
+    during = played.knocks.filter(knock => from <= knock.at < to)
     expect during.size == 400 and during.all(knock => knock.surface == :machine)
   }
 
-  expect heard.count(knock => knock.surface == :machine) == 400 * starts.size
+  expect played.knocks.count(knock => knock.surface == :machine) == 400 * starts.size
 }
 
 // The finish is moved up to the start, so that the rest of the race needn't be mixed.
-test "the finish has died away before the sound ends" (size: HotelSize, seed: u32, form: Form?) {
-  derby = race.from_seed(size, seed, form)
-  tempo = each(60, 200)
-  var rng = random.new(seed)
-  ring = Melt(tempo, score.last_tick(derby)).seconds(derby.finish.at)
-  finish = knocks(derby, racers(), tempo, edit rng)
+test "the finish has died away before the sound ends" (sample: Sample) {
+  played = sample.play(each(60, 200))
+  ring = played.melt.seconds(played.derby.finish.at)
+  finish = played.knocks
     .filter(heard => heard.at >= ring)
     .map(heard => Knock { ..heard, at: heard.at - ring })
   expect knock.render(finish).size < knock.frames_in(seconds_after_the_ring)
