@@ -5,6 +5,16 @@ import ./sample_forms
 
 fn with_tool(scene: fn()) { scenarios.run(main, autostart: false, scene) }
 
+// Reads a race back from a printout's first line or an error's last, as the options that run it.
+fn options_from(line: Str) -> Text {
+  title = line.cut_text("race ").1 else panic("the line doesn't give a race")
+  match title.trim_suffix(".").replace(" corridors", "").split_text(", ").list()[..] {
+    [number, size] => "-s {number} -c {size}"
+    [number, size, form] => "-s {number} -c {size} --{form}"
+    else => panic("the race doesn't have two or three parts")
+  }
+}
+
 // Returns the complaint about a wrong command line, which has to save nothing.
 fn refusal(arguments: Str) -> Text {
   result = run_command(arguments)
@@ -62,17 +72,6 @@ test "the last line names the winner and its ear" with scenarios {
     output = run_command("Chip Berg -c 8 -t 200 -s {seed}").stdout
     last = output.lines().last() else panic("nothing was printed")
     expect last.starts_with(expected.0) and last.ends_with(expected.1)
-  })
-}
-
-test "a race's number gives the same file again" with scenarios {
-  with_tool(() => {
-    card = run_command("Chip Berg -c 8 -t 200").stdout.lines()[0]
-    seed = card.replace(",", "").words().get(5) else panic("the card has no number")
-    expect run_command("Chip Berg -c 8 -t 200 -s {seed} -o again.wav").exit_code == 0
-    first = read_file_bytes("derby.wav") else panic("nothing was saved")
-    expect first.starts_with("RIFF")
-    expect read_file_bytes("again.wav") == first
   })
 }
 
@@ -222,11 +221,11 @@ test "the first line is all that's needed to run a race again" with scenarios {
   options = each("", "-c 8", "-c 24") + each("", " --no-spoilers")
   with_tool(() => {
     heading = run_command("Chip Berg -t 200 {options}").stdout.lines()[0]
-    numbers = heading.replace(",", "").words().filter_map(word => word.to_int())
-    expect numbers.size == 2
-    again = run_command("Chip Berg -t 200 -s {numbers[0]} -c {numbers[1]} -o again.wav")
-    expect again.stdout.lines()[0] == heading
-    expect read_file_bytes("again.wav") == read_file_bytes("derby.wav")
+    sound = read_file_bytes("derby.wav") else panic("nothing was saved")
+    expect sound.starts_with("RIFF")
+    again = run_command("Chip Berg -t 200 {options_from(heading)} -o again.wav")
+    expect again.exit_code == 0 and again.stdout.lines()[0] == heading
+    expect read_file_bytes("again.wav") == sound
   })
 }
 
@@ -271,10 +270,7 @@ test "the first line is all that's needed to run a race on form again" with scen
   with_tool(() => {
     first = run_command("Chip Berg -c 8 -t 200 --form stairs+tile,boards").stdout
     sound = read_file_bytes("derby.wav")
-    [_, number, size, form] = first.lines()[0].split_text(", ").list()[..]
-      else panic("the first line doesn't have four parts")
-    options = "-s {number.trim_prefix("race ")} -c {size.trim_suffix(" corridors")} --{form}"
-    again = run_command("Chip Berg -t 200 {options} -o again.wav").stdout
+    again = run_command("Chip Berg -t 200 {options_from(first.lines()[0])} -o again.wav").stdout
     expect again == first.replace("derby.wav", "again.wav")
     expect read_file_bytes("again.wav") == sound
     expect first.lines()[1] == "Left ear:  Chip, best on tile and stairs"
@@ -476,12 +472,11 @@ test "with --no-spoilers, the result is only in the envelope" with scenarios {
 }
 
 test "the envelope tells this run's race when no number was chosen" with scenarios {
-  race = "Chip Berg -c 8 -t 200 {each("", "--form tile,boards")}"
+  options = "-c 8 {each("", "--form tile,boards")} --no-spoilers --envelope bet.txt"
   with_tool(() => {
-    card = run_command("{race} --no-spoilers --envelope bet.txt").stdout.lines()[0]
+    heading = run_command("Chip Berg -t 200 {options}").stdout.lines()[0]
     sound = read_file_bytes("derby.wav")
-    seed = card.replace(",", "").words().get(5) else panic("the card has no number")
-    expect read_file("bet.txt") == run_command("{race} -s {seed}").stdout
+    expect read_file("bet.txt") == run_command("Chip Berg -t 200 {options_from(heading)}").stdout
     expect read_file_bytes("derby.wav") == sound
   })
 }
@@ -687,18 +682,18 @@ test "an error from saving ends with the race that was lost" with scenarios {
 
 test "wherever the disk fails, the error's last line is enough to run that race again"
     with scenarios {
-  (syncs, form) = (each(0..4), each("", "--form stairs+tile,boards"))
+  syncs = each(0..4)
+  (option, clause) = each(("", ""), ("--form stairs+tile,boards", ", form tile+stairs,boards"))
   with_tool(() => {
-    result = run_on_failing_disk(syncs, form)
+    result = run_on_failing_disk(syncs, option)
     expect result.exit_code == 1 and result.stdout == ""
     saved = read_file_bytes("bet.wav")
-    lost = result.stderr.lines().last()?.strip_prefix("That was ")?.strip_suffix(".")
-      else panic("the error doesn't give the race")
+    lost = result.stderr.lines().last() else panic("there's no error")
+    expect lost.starts_with("That was ") and lost.ends_with(", 8 corridors{clause}.")
 
     scenarios.set_disk_fault(:ok)
-    seed = lost.cut(',').0.trim_prefix("race ")
-    again = run_command("Chip Berg -c 8 -t 200 -s {seed} {form}")
-    expect again.stdout.lines()[0] == "Ice Cube Corridor Derby, {lost}"
+    heading = run_command("Chip Berg -t 200 {options_from(lost)}").stdout.lines()[0]
+    expect "{heading}." == lost.replace("That was", "Ice Cube Corridor Derby,")
     expect syncs == 0 or read_file_bytes("derby.wav") == saved
   })
 }
