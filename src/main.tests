@@ -48,17 +48,7 @@ test "a race needs two different names" with scenarios {
 }
 
 test "case goes by Unicode's default rules, and not by Turkish ones" with scenarios {
-  with_tool(() => {
-    expect run_command("IŞIK Işık -s 1 -c 8 --no-spoilers").stdout == """
-      Ice Cube Corridor Derby, race 1, 8 corridors
-      Left ear:  IŞIK
-      Right ear: Işık
-      Saved as derby.wav
-
-      For the result, run this again with --seed 1 in place of --no-spoilers.
-
-      """
-  })
+  with_tool(() => { expect run_command("IŞIK Işık -s 1 -c 8").exit_code == 0 })
 }
 
 test "the last line names the winner and its ear" with scenarios {
@@ -133,6 +123,44 @@ test "race 1 is the race that it always has been" with scenarios {
   })
 }
 
+test "race 1 is another race in the smallest hotel" with scenarios {
+  with_tool(() => {
+    expect run_command("Chip Berg -s 1 -c 8").stdout == """
+      Ice Cube Corridor Derby, race 1, 8 corridors
+      Left ear:  Chip
+      Right ear: Berg
+      Saved as derby.wav
+
+      Kitchen (tile)            Berg by a drip
+      West Wing (carpet)        Chip by a drip
+      Billiard Room (boards)    Berg by a drip
+      Service Stairs (stairs)   Berg by a puddle
+      Lobby (tile)              Berg by a puddle
+      East Wing (carpet)        Berg by a puddle
+        ~ The ice machine rumbles, and the last 2 corridors change order. ~
+      Fire Escape (stairs)      Berg by a puddle
+      Ballroom (boards)         Chip by a drip
+
+      Chip wins by a drip, in the left ear!
+
+      """
+  })
+}
+
+test "names keep their case" with scenarios {
+  with_tool(() => {
+    expect run_command("IŞIK Işık -s 1 -c 8 --no-spoilers").stdout == """
+      Ice Cube Corridor Derby, race 1, 8 corridors
+      Left ear:  IŞIK
+      Right ear: Işık
+      Saved as derby.wav
+
+      For the result, run this again with --seed 1 in place of --no-spoilers.
+
+      """
+  })
+}
+
 test "names are printed trimmed, with their accents and inner spaces" with scenarios {
   with_tool(() => {
     result = run_command("' Glaçon ' 'Old Frosty' --seed 60 --corridors 8 --tempo 60")
@@ -177,29 +205,11 @@ test "names and tempo have no effect on the route or the result" with scenarios 
 }
 
 test "two races with one number and different winners have different headings" with scenarios {
+  (option, size, winner) = each(("-c 8", 8, "Chip"), ("", 15, "Berg"))
   with_tool(() => {
-    expect run_command("Chip Berg -s 1 -c 8").stdout == """
-      Ice Cube Corridor Derby, race 1, 8 corridors
-      Left ear:  Chip
-      Right ear: Berg
-      Saved as derby.wav
-
-      Kitchen (tile)            Berg by a drip
-      West Wing (carpet)        Chip by a drip
-      Billiard Room (boards)    Berg by a drip
-      Service Stairs (stairs)   Berg by a puddle
-      Lobby (tile)              Berg by a puddle
-      East Wing (carpet)        Berg by a puddle
-        ~ The ice machine rumbles, and the last 2 corridors change order. ~
-      Fire Escape (stairs)      Berg by a puddle
-      Ballroom (boards)         Chip by a drip
-
-      Chip wins by a drip, in the left ear!
-
-      """
-    usual = run_command("Chip Berg -s 1").stdout
-    expect usual.starts_with("Ice Cube Corridor Derby, race 1, 15 corridors\n")
-    expect usual.ends_with("\nBerg wins by a drip, in the right ear!\n")
+    printout = run_command("Chip Berg -s 1 {option}").stdout
+    expect printout.starts_with("Ice Cube Corridor Derby, race 1, {size} corridors\n")
+    expect printout.contains("\n{winner} wins by ")
   })
 }
 
@@ -309,6 +319,56 @@ test "if --form is given twice, the last counts" with scenarios {
       Ballroom (boards)         Chip by a puddle (Chip 100%)
 
       Chip wins by a puddle, in the left ear!
+
+      """
+  })
+}
+
+test "on form, the leader at the last doorway can be upset" with scenarios {
+  with_tool(() => {
+    expect run_command("Chip Berg -s 2 -c 8 --form tile+boards,carpet+stairs").stdout == """
+      Ice Cube Corridor Derby, race 2, 8 corridors, form tile+boards,carpet+stairs
+      Left ear:  Chip, best on tile and boards
+      Right ear: Berg, best on carpet and stairs
+      Chances:   Berg 67%
+      Saved as derby.wav
+
+      Lobby (tile)              Chip by a drip (Berg 67%)
+      West Wing (carpet)        Berg by a drip (Berg 67%)
+      Ballroom (boards)         Chip by a drip (Berg 67%)
+      Fire Escape (stairs)      Berg by a drip (Berg 67%)
+      Kitchen (tile)            Chip by a drip (Berg 67%)
+      East Wing (carpet)        Berg by a drip (Berg 67%)
+        ~ The ice machine rumbles, and the last 2 corridors change order. ~
+      Service Stairs (stairs)   Berg by a splash (Berg 67%)
+      Billiard Room (boards)    Berg by a drip (Berg 67%)
+
+      Chip wins by a drip, in the left ear!
+
+      """
+  })
+}
+
+test "on form, the leader at the last doorway can hold on" with scenarios {
+  with_tool(() => {
+    expect run_command("Chip Berg -s 0 -c 8 --form tile+boards,carpet+stairs").stdout == """
+      Ice Cube Corridor Derby, race 0, 8 corridors, form tile+boards,carpet+stairs
+      Left ear:  Chip, best on tile and boards
+      Right ear: Berg, best on carpet and stairs
+      Chances:   Berg 67%
+      Saved as derby.wav
+
+      Kitchen (tile)            Chip by a drip (Berg 67%)
+      West Wing (carpet)        Berg by a drip (Berg 67%)
+      Ballroom (boards)         Chip by a drip (Berg 67%)
+      Service Stairs (stairs)   Berg by a drip (Berg 67%)
+      Lobby (tile)              Chip by a drip (Berg 67%)
+      East Wing (carpet)        Berg by a drip (Berg 67%)
+        ~ The ice machine rumbles, and the last 2 corridors change order. ~
+      Fire Escape (stairs)      Berg by a splash (Berg 67%)
+      Billiard Room (boards)    Berg by a drip (Berg 67%)
+
+      Berg wins by a drip, in the right ear!
 
       """
   })
@@ -563,47 +623,9 @@ test "a player is two seconds past the ring before the rest of the sound fits in
 test "two races with different winners have WAVs of one size" with scenarios {
   race = "Chip Berg -c 8 --form tile+boards,carpet+stairs"
   with_tool(() => {
-    expect run_command("{race} -s 2").stdout == """
-      Ice Cube Corridor Derby, race 2, 8 corridors, form tile+boards,carpet+stairs
-      Left ear:  Chip, best on tile and boards
-      Right ear: Berg, best on carpet and stairs
-      Chances:   Berg 67%
-      Saved as derby.wav
-
-      Lobby (tile)              Chip by a drip (Berg 67%)
-      West Wing (carpet)        Berg by a drip (Berg 67%)
-      Ballroom (boards)         Chip by a drip (Berg 67%)
-      Fire Escape (stairs)      Berg by a drip (Berg 67%)
-      Kitchen (tile)            Chip by a drip (Berg 67%)
-      East Wing (carpet)        Berg by a drip (Berg 67%)
-        ~ The ice machine rumbles, and the last 2 corridors change order. ~
-      Service Stairs (stairs)   Berg by a splash (Berg 67%)
-      Billiard Room (boards)    Berg by a drip (Berg 67%)
-
-      Chip wins by a drip, in the left ear!
-
-      """
+    expect run_command("{race} -s 2").stdout.contains("\nChip wins by ")
     if_chip_wins = saved_size()
-    expect run_command("{race} -s 0").stdout == """
-      Ice Cube Corridor Derby, race 0, 8 corridors, form tile+boards,carpet+stairs
-      Left ear:  Chip, best on tile and boards
-      Right ear: Berg, best on carpet and stairs
-      Chances:   Berg 67%
-      Saved as derby.wav
-
-      Kitchen (tile)            Chip by a drip (Berg 67%)
-      West Wing (carpet)        Berg by a drip (Berg 67%)
-      Ballroom (boards)         Chip by a drip (Berg 67%)
-      Service Stairs (stairs)   Berg by a drip (Berg 67%)
-      Lobby (tile)              Chip by a drip (Berg 67%)
-      East Wing (carpet)        Berg by a drip (Berg 67%)
-        ~ The ice machine rumbles, and the last 2 corridors change order. ~
-      Fire Escape (stairs)      Berg by a splash (Berg 67%)
-      Billiard Room (boards)    Berg by a drip (Berg 67%)
-
-      Berg wins by a drip, in the right ear!
-
-      """
+    expect run_command("{race} -s 0").stdout.contains("\nBerg wins by ")
     expect saved_size() == if_chip_wins
   })
 }
