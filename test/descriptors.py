@@ -4,53 +4,52 @@
 A descriptor's name has to be refused, and no name may get the file overwritten in place.
 """
 import os
-import subprocess
 from pathlib import Path
+
+from derby import LOST_RACE, is_error, run, size_limit
 
 OLD = b"old\n"
 
 
-def run(arguments, is_cut_short=False):
-    """Runs a race over an old sound and envelope. The shell sets up the descriptors."""
+def run_over_old_files(arguments, is_cut_short=False):
+    """The shell reads the arguments, so they can set up descriptors."""
     for name in ["s.wav", "bet.txt"]:
         Path(name).write_bytes(OLD)
-    limit = "trap '' XFSZ; ulimit -f 100; " if is_cut_short else ""
-    command = f'{limit}exec "$PROGRAM" Chip Berg -s 1 -c 8 -t 200 {arguments}'
-    return subprocess.run(["bash", "-c", command], capture_output=True, timeout=60)
+    return run(in_shell=arguments, preexec_fn=size_limit(100_000) if is_cut_short else None)
 
 
 def check_refused(out, redirection, is_cut_short):
-    done = run(f"--out {out} --envelope bet.txt {redirection}", is_cut_short)
+    done = run_over_old_files(f"--out {out} --envelope bet.txt {redirection}", is_cut_short)
     assert Path("s.wav").read_bytes() == OLD, f"{out} left {os.path.getsize('s.wav')} bytes"
     assert Path("bet.txt").read_bytes() == OLD, out
     assert (done.returncode, done.stdout) == (1, b""), done
-    name = out.replace("/./", "/")  # A path is tidied like this in any error.
-    assert f'derby: "{name}"'.encode() in done.stderr, done
+    # For a link to a descriptor, Stet's runtime prints a line of its own first.
+    error = b"".join(done.stderr.splitlines(keepends=True)[-2:])
+    assert is_error(error, about=out, then=LOST_RACE), done
 
 
 def check_whole_or_not_at_all(out, redirection, is_cut_short):
     """The old file is never written to. Its name gets a whole new one just if the run succeeds."""
     Path("s.wav").touch()
     with open("s.wav", "rb") as old_file:
-        done = run(f"--out {out} {redirection}", is_cut_short)
+        done = run_over_old_files(f"--out {out} {redirection}", is_cut_short)
         assert old_file.read() == OLD, f"{out} was overwritten in place"
     assert Path("s.wav").read_bytes() == {0: SOUND, 1: OLD}[done.returncode], done
 
 
 def check_standard_error(out):
     """The complaint is all that's added to the file."""
-    assert run(f"--out {out} 2>>s.wav").returncode == 1
-    kept, complaint, race = Path("s.wav").read_bytes().splitlines(keepends=True)
-    assert kept == OLD and complaint.startswith(f'derby: "{out}"'.encode())
-    assert race == b"That was race 1, 8 corridors.\n"
+    assert run_over_old_files(f"--out {out} 2>>s.wav").returncode == 1
+    kept, error = Path("s.wav").read_bytes().split(b"\n", 1)
+    assert kept + b"\n" == OLD and is_error(error, about=out, then=LOST_RACE), error
 
 
 def check_works(arguments):
-    done = run(arguments)
+    done = run_over_old_files(arguments)
     assert done.returncode == 0 and Path("s.wav").read_bytes() == SOUND, done
 
 
-run("--out s.wav")
+run("--out", "s.wav", check=True)
 SOUND = Path("s.wav").read_bytes()
 os.symlink("/dev/fd", "folder-link")
 os.symlink("/dev/fd/3", "link")

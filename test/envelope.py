@@ -3,20 +3,14 @@
 import contextlib
 import os
 import pty
-import resource
-import signal
-import subprocess
 import tempfile
 from pathlib import Path
-from subprocess import PIPE
+from subprocess import DEVNULL
 
-RACE = [os.environ["PROGRAM"], "Chip", "Berg", "-s", "1", "-c", "8", "-t", "200"]
+from derby import LOST_RACE, WARNING, is_error, run, size_limit, start
+
 OLD = b"last week's\n"
-WARNING = b"The sound is new, but its envelope wasn't saved. Don't send an old one with it."
-
-
-def run(*options, stdout=PIPE, stderr=PIPE, **settings):
-    return subprocess.run([*RACE, *options], stdout=stdout, stderr=stderr, timeout=60, **settings)
+AFTER_SOUND = WARNING + LOST_RACE
 
 
 def seal(envelope, *options, **settings):
@@ -32,20 +26,12 @@ def empty_folder():
         os.chdir(home)
 
 
-def is_complaint_about(envelope, printed, is_after_sound=False):
-    """One line has to name the envelope. More follow only if the sound has been written."""
-    name = envelope.replace("/./", "/")  # A path is tidied like this in any error.
-    first, *rest = printed.splitlines(keepends=True)
-    ending = WARNING + b"\nThat was race 1, 8 corridors.\n" if is_after_sound else b""
-    return first.startswith(f'derby: "{name}'.encode()) and b"".join(rest) == ending
-
-
-def check_refused(envelope, *options, is_after_sound=False, **settings):
+def check_refused(envelope, *options, then=b"", has_note=False, **settings):
     """The run has to fail with a complaint about the envelope, and add no file."""
     names = sorted(os.listdir())
     done = seal(envelope, *options, **settings)
     assert done.returncode == 1 and not done.stdout, done
-    assert is_complaint_about(envelope, done.stderr, is_after_sound), done
+    assert is_error(done.stderr, about=envelope, then=then, has_note=has_note), done
     assert sorted(os.listdir()) == names, (envelope, os.listdir())
 
 
@@ -83,7 +69,7 @@ def check_apart_from_new_sound():
     for envelope, out in names_for_one_file():
         done = seal(envelope, "--out", out)
         assert (done.returncode, done.stdout) == (1, b""), done
-        assert is_complaint_about(envelope, done.stderr, is_after_sound=True), done
+        assert is_error(done.stderr, about=envelope, then=AFTER_SOUND), done
         assert Path("derby.wav").read_bytes() == SOUND
         os.remove("derby.wav")
 
@@ -100,7 +86,7 @@ def check_apart_from_streams():
         with open("log", "wb") as log:
             done = seal(envelope, stderr=log)
         assert (done.returncode, done.stdout) == (1, b""), done
-        assert is_complaint_about(envelope, Path("log").read_bytes())
+        assert is_error(Path("log").read_bytes(), about=envelope)
 
 
 def check_no_sound_is_sent_in_vain():
@@ -111,37 +97,31 @@ def check_descriptor_is_left_alone():
     Path("bet.txt").write_bytes(OLD)
     with open("bet.txt", "ab") as file:
         for folder in ["/dev/fd", "/dev/./fd", "/proc/self/fd"]:
-            check_refused(f"{folder}/{file.fileno()}", pass_fds=[file.fileno()])
+            check_refused(f"{folder}/{file.fileno()}", has_note=True, pass_fds=[file.fileno()])
     assert Path("bet.txt").read_bytes() == OLD
-
-
-def limit_files():
-    signal.signal(signal.SIGXFSZ, signal.SIG_IGN)
-    resource.setrlimit(resource.RLIMIT_FSIZE, (100, 100))
 
 
 def check_stale_envelope():
     seal("bet.txt", check=True)
-    done = seal("bet.txt", "-s", "2", "--out", "/dev/stdout", preexec_fn=limit_files)
+    done = seal("bet.txt", "-s", "2", "--out", "/dev/stdout", preexec_fn=size_limit(100))
     assert done.returncode == 1 and done.stdout.startswith(b"RIFF"), done.stderr
-    assert done.stderr.splitlines() == [
-        b'derby: "bet.txt": it\'s too large',
+    assert done.stderr.splitlines(keepends=True) == [
+        b'derby: "bet.txt": it\'s too large\n',
         WARNING,
-        b"That was race 2, 8 corridors.",
+        b"That was race 2, 8 corridors.\n",
     ], done.stderr
     assert Path("bet.txt").read_bytes() == RESULT
 
 
-def check_full_disk():
+def check_envelope_that_is_cut_short():
     Path("bet.txt").write_bytes(OLD)
-    check_refused("bet.txt", "--out", "/dev/null", is_after_sound=True, preexec_fn=limit_files)
+    check_refused("bet.txt", "--out", "/dev/null", then=AFTER_SOUND, preexec_fn=size_limit(100))
     assert Path("bet.txt").read_bytes() == OLD
 
 
 def check_player_that_quits():
     Path("bet.txt").write_bytes(OLD)
-    command = [*RACE, "--out", "/dev/stdout", "--envelope", "bet.txt"]
-    with subprocess.Popen(command, stdout=PIPE, stderr=PIPE) as derby:
+    with start("--out", "/dev/stdout", "--envelope", "bet.txt") as derby:
         assert derby.stdout.read(4) == b"RIFF"
         assert os.listdir() == ["bet.txt"]
         derby.stdout.close()
@@ -152,8 +132,7 @@ def check_player_that_quits():
 def check_runs_at_once():
     races = [["-s", str(seed), "--out", "/dev/null"] for seed in range(6)]
     results = [run(*race, check=True).stdout for race in races]
-    commands = [[*RACE, *race, "--envelope", "bet.txt"] for race in races]
-    runs = [subprocess.Popen(command, stdout=subprocess.DEVNULL) for command in commands]
+    runs = [start(*race, "--envelope", "bet.txt", stdout=DEVNULL, stderr=None) for race in races]
     assert [derby.wait(timeout=60) for derby in runs] == [0] * len(runs)
     assert Path("bet.txt").read_bytes() in results and os.listdir() == ["bet.txt"]
 
@@ -187,7 +166,7 @@ for check in [
     check_no_sound_is_sent_in_vain,
     check_descriptor_is_left_alone,
     check_stale_envelope,
-    check_full_disk,
+    check_envelope_that_is_cut_short,
     check_player_that_quits,
     check_runs_at_once,
     check_link_is_followed,

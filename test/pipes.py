@@ -4,25 +4,17 @@ import contextlib
 import fcntl
 import os
 import pathlib
-import resource
 import select
-import signal
-import subprocess
 from subprocess import DEVNULL, PIPE
 
-RACE = [os.environ["PROGRAM"], "Chip", "Berg", "-s", "1", "-c", "8", "-t", "200"]
-STDOUT_NAMES = ["/dev/stdout", "/dev/fd/1"]
+from derby import LOST_RACE, STDOUT_NAMES, is_error, run, size_limit, start
+
 BYTES_PER_SECOND = 44100 * 4
-
-
-def run(out, *options, stdout=PIPE, stderr=PIPE, **settings):
-    command = [*RACE, "--out", out, *options]
-    return subprocess.run(command, stdout=stdout, stderr=stderr, timeout=60, **settings)
 
 
 def saved_by_name(shown_as, *options):
     """Returns the race's WAV file, and its printout as it should be for the name `shown_as`."""
-    printout = run("plain.wav", *options, check=True).stdout
+    printout = run("--out", "plain.wav", *options, check=True).stdout
     assert b"\nSaved as plain.wav\n" in printout
     sound = pathlib.Path("plain.wav").read_bytes()
     return sound, printout.replace(b"plain.wav", shown_as.encode())
@@ -30,7 +22,7 @@ def saved_by_name(shown_as, *options):
 
 def check_standard_output(out, *options):
     sound, printout = saved_by_name(out, *options)
-    done = run(out, *options, check=True)
+    done = run("--out", out, *options, check=True)
     assert done.stdout == sound, f"{out} got {len(done.stdout) - len(sound)} bytes too many"
     assert done.stderr == printout, (out, done.stderr)
 
@@ -38,7 +30,7 @@ def check_standard_output(out, *options):
 @contextlib.contextmanager
 def playing(out, *options):
     """Starts a race, and gives it along with the end of the pipe that a player would read."""
-    with subprocess.Popen([*RACE, "--out", out, *options], stdout=PIPE, stderr=PIPE) as derby:
+    with start("--out", out, *options) as derby:
         try:
             if out in STDOUT_NAMES:
                 yield derby, derby.stdout
@@ -77,8 +69,7 @@ def check_winner_is_heard_first(kind, capacity):
     reader, writer, out = open_pipe(kind)
     fcntl.fcntl(writer, fcntl.F_SETPIPE_SZ, capacity)
     stdout = writer if out in STDOUT_NAMES else PIPE
-    command = [*RACE, *race, "--out", out]
-    with subprocess.Popen(command, stdout=stdout, stderr=PIPE, pass_fds=[writer]) as derby:
+    with start(*race, "--out", out, stdout=stdout, pass_fds=[writer]) as derby:
         os.close(writer)
         screen = derby.stdout or derby.stderr
         with open(reader, "rb") as player:
@@ -96,7 +87,7 @@ def check_player_that_quits(out, bytes_heard):
         player.close()
         assert derby.wait(timeout=60) == 1
         printed = b"".join(stream.read() for stream in other_streams)
-        assert is_one_complaint(printed), printed
+        assert is_error(printed, then=LOST_RACE), printed
 
 
 def check_race_is_not_lost():
@@ -110,37 +101,29 @@ def check_race_is_not_lost():
         ]
 
 
-def is_one_complaint(printed):
-    """One line has to say what went wrong, and one more which race it was."""
-    first, _, rest = printed.partition(b"\n")
-    return first.startswith(b"derby: ") and rest == b"That was race 1, 8 corridors.\n"
-
-
-def check_full_disk():
-    def limit_files():
-        signal.signal(signal.SIGXFSZ, signal.SIG_IGN)
-        resource.setrlimit(resource.RLIMIT_FSIZE, (1_000_000, 1_000_000))
-
+def check_sound_that_is_cut_short():
+    limit = size_limit(1_000_000)
     with open("cut.wav", "wb") as file:
-        done = run("/dev/stdout", stdout=file, preexec_fn=limit_files)
-    assert done.returncode == 1 and is_one_complaint(done.stderr), done
+        done = run("--out", "/dev/stdout", stdout=file, preexec_fn=limit)
+    assert done.returncode == 1 and is_error(done.stderr, then=LOST_RACE), done
 
     pathlib.Path("kept.wav").write_bytes(b"an older race")
-    done = run("kept.wav", preexec_fn=limit_files)
-    assert (done.returncode, done.stdout) == (1, b"") and is_one_complaint(done.stderr), done
+    done = run("--out", "kept.wav", preexec_fn=limit)
+    assert (done.returncode, done.stdout) == (1, b""), done
+    assert is_error(done.stderr, about="kept.wav", then=LOST_RACE), done
     assert pathlib.Path("kept.wav").read_bytes() == b"an older race"
 
 
 def check_lost_printout():
     with open("/dev/full", "wb") as full:
-        assert run("/dev/stdout", stderr=full).returncode == 1
+        assert run("--out", "/dev/stdout", stderr=full).returncode == 1
 
 
 def check_discarded():
     _, printout = saved_by_name("/dev/null")
-    assert run("/dev/null", check=True).stdout == printout
-    assert run("/dev/null", stdout=DEVNULL, check=True).stderr == b""
-    run("/dev/stdout", stdout=DEVNULL, stderr=DEVNULL, check=True)
+    assert run("--out", "/dev/null", check=True).stdout == printout
+    assert run("--out", "/dev/null", stdout=DEVNULL, check=True).stderr == b""
+    run("--out", "/dev/stdout", stdout=DEVNULL, stderr=DEVNULL, check=True)
 
 
 if __name__ == "__main__":
@@ -158,6 +141,6 @@ if __name__ == "__main__":
         for bytes_heard in [1, 3_000_000]:
             check_player_that_quits(out, bytes_heard)
     check_race_is_not_lost()
-    check_full_disk()
+    check_sound_that_is_cut_short()
     check_lost_printout()
     check_discarded()

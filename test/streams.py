@@ -11,12 +11,12 @@ import pathlib
 import pty
 import signal
 import socket
-import subprocess
 import termios
 import tty
+from subprocess import PIPE
 
-RACE = [os.environ["PROGRAM"], "Chip", "Berg", "-s", "1", "-c", "8", "-t", "200"]
-STDOUT_NAMES = ["/dev/stdout", "/dev/fd/1"]
+from derby import STDOUT_NAMES, is_error, run, start
+
 OTHER_NAMES = ["link", "link-to-link", "/dev/./stdout", "/proc/self/fd/1", "/dev/fd/{copy}"]
 
 # Each kind of stream, with the names that only it has. "" is a run with no --out.
@@ -64,15 +64,15 @@ def take_over_terminal():
     fcntl.ioctl(1, termios.TIOCSCTTY, 0)
 
 
-def run(kind, name, has_stderr):
+def send_to(kind, name, has_stderr):
     """Returns the exit status, what the stream got, and what standard error got if it's apart."""
     reader, writer = open_stream(kind)
     is_terminal = kind == "terminal"
     out = name.format(copy=writer, terminal=is_terminal and os.ttyname(writer))
-    with subprocess.Popen(
-        RACE + (["--out", out] if out else []),
+    with start(
+        *(["--out", out] if out else []),
         stdout=writer,
-        stderr=writer if has_stderr else subprocess.PIPE,
+        stderr=writer if has_stderr else PIPE,
         pass_fds=[writer],
         preexec_fn=take_over_terminal if is_terminal else None,
     ) as derby:
@@ -89,13 +89,11 @@ def is_right(name, has_stderr, status, streamed, errors):
         printout = PRINTOUT.replace(b"plain.wav", name.encode())
         return (status, streamed, errors) == (0, SOUND, printout)
 
-    complaint = streamed + errors
-    is_refused = status == 1 and complaint.startswith(b"derby: ") and complaint.count(b"\n") == 1
-    return is_refused and (has_stderr or streamed == b"")
+    return status == 1 and is_error(streamed + errors) and (has_stderr or streamed == b"")
 
 
 signal.alarm(300)
-PRINTOUT = subprocess.check_output([*RACE, "--out", "plain.wav"])
+PRINTOUT = run("--out", "plain.wav", check=True).stdout
 SOUND = pathlib.Path("plain.wav").read_bytes()
 os.symlink("/dev/stdout", "link")
 os.symlink("link", "link-to-link")
@@ -104,5 +102,5 @@ cases = [
     for kind, own_names in KINDS.items()
     for name, has_stderr in itertools.product(STDOUT_NAMES + OTHER_NAMES + own_names, [False, True])
 ]
-wrong = [case for case in cases if not is_right(*case[1:], *run(*case))]
+wrong = [case for case in cases if not is_right(*case[1:], *send_to(*case))]
 assert not wrong, f"{len(wrong)} of {len(cases)} cases went wrong: {wrong}"
