@@ -13,6 +13,13 @@ fn refusal(arguments: Str) -> Text {
   result.stderr
 }
 
+test "--help shows the usage" with scenarios {
+  with_tool(() => {
+    result = run_command("--help")
+    expect result.exit_code == 0 and result.stdout.contains("usage")
+  })
+}
+
 test "a race needs two different names" with scenarios {
   with_tool(() => {
     expect refusal("Chip").contains("RIGHT")
