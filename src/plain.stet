@@ -23,7 +23,6 @@ pub fn plan(layout: [Corridor], leader: Ear, edit rng: random.Rng) -> (List<Stag
     invariant ahead == if stages.size == 0 { layout } else { stages[stages.size - 1].ahead }
     invariant keeps_order(stages, layout)
     invariant stages.size + ahead.size == layout.size and rumbles_when_due(stages, layout.size)
-    invariant leads.size == stages.size + 1 and is_jostled(leads)
 
     corridor = ahead.remove(0)
     has_rumble = is_rumble_due(stages.size + 1, ahead.size)

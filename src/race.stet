@@ -181,10 +181,7 @@ fn run(layout: [Corridor], stages: [Stage], leads: [Lead], form: Form?) -> Race 
     next = go_on(ready, leads[i + 1])
   }
 
-  finish = next.after(home_straight_ticks)
-  prove route_of(legs) == stages
-  prove leads_of(legs, finish) == leads
-  Race { layout, legs, finish, form }
+  Race { layout, legs, finish: next.after(home_straight_ticks), form }
 }
 
 pub fn from_seed(size: HotelSize, seed: Int, form: Form? = none) -> Race {

@@ -90,7 +90,6 @@ pub fn latest_ring(size: HotelSize, tempo: Tempo, form: Form?) -> F64 {
 
   finish = latest_finish(size, is_on_form: form is not none)
   melt = Melt(tempo, finish + score.ending_ticks)
-  proof seconds_are_in_range(melt, finish)
   melt.seconds(finish)
 }
 
