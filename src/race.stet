@@ -37,8 +37,6 @@ pub data Lead { leader: Ear, gap: Gap }
 // A cube that starts first or takes the lead has it by the narrowest gap.
 pub fn drip(leader: Ear) -> Lead { Lead { leader, gap: 1 } }
 
-pub fn Lead.swapped(self) -> Lead { Lead { ..self, leader: @leader.other } }
-
 // How the two cubes pass one point of the course. The leader gets there at the tick `at`.
 pub data Standing { lead: Lead, at: Int }
 
@@ -51,8 +49,6 @@ pub fn Standing.tick(self, ear: Ear) -> Int {
 }
 
 fn Standing.after(self, delay: Int) -> Standing { Standing { ..self, at: @at + delay } }
-
-fn Standing.swapped(self) -> Standing { Standing { ..self, lead: @lead.swapped() } }
 
 // Both cubes' run through one corridor, and the doorway at its far end.
 pub data Leg {

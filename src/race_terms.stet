@@ -63,6 +63,10 @@ spec fn most_lost_without_form(gap: Int, passed: Int, rumbles: Int) -> Int {
   (allowed - set_aside + 1) / 2
 }
 
+fn Standing.swapped(self) -> Standing {
+  Standing { ..self, lead: Lead { ..@lead, leader: @lead.leader.other } }
+}
+
 // A doorway favors neither ear: with the cubes swapped, the same luck gives the swapped outcome.
 pub fn jostles_evenly(ready: Standing, rng: random.Rng) -> Bool {
   claim result
