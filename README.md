@@ -172,8 +172,8 @@ These things are proved:
   second before the other cube, and over three times as hard.
 - **A race is made from its number, size and form alone,** and the first line gives them. Without
   form, a doorway treats both ears alike. On form, leads change only by the steps given above.
-- **Nothing gives the result away.** The WAV's size and a `--no-spoilers` printout are the same
-  however the race goes, and a chance depends only on the race so far. It's rounded as described.
+- **The WAV's size and a `--no-spoilers` printout are the same however the race goes.** A chance
+  depends only on the race so far, and is rounded as described.
 - **The sound comes first.** What's written is that race's WAV, which goes on for two seconds and
   another 1 MiB after the ring. The envelope then gets that race's printout, and only then is
   anything printed. If writing either one fails, there's no printout, and the error gives the race
@@ -183,12 +183,13 @@ These things are only tested:
 - **The samples sound as the knocks say,** at your tempo and with each name's tune. One script
   writes the commentary of 24 real WAV files from their sound alone, and compares it with the
   printout.
-- **The chances are true,** and the tosses are fair. Two independent models work out the same
-  chances.
+- **The chances are true,** the opening ones are never 100%, and the tosses are fair. In sample
+  races, independent models work out the same chances.
 - **A race's number gives the same race in later versions.** About 3,000 races are pinned by their
   route and timing. The bytes of the sound aren't, so that it can still be improved.
 - **The command line is read and refused correctly,** and the rest of the printout and the errors
-  say what they should. That includes each chance's place and name, and how a form is spelled.
+  say what they should. That includes each chance's place and name, and how a form is spelled. With
+  `--no-spoilers`, nothing slips out beside the printout.
 - **Files are saved safely.** Each goes where you asked, is replaced whole or not at all, and is
   kept apart from the printout, which waits for a slow player. Scripts try real links, pipes,
   devices and writes that are cut short.
